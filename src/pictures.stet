@@ -1,0 +1,86 @@
+// Reads an album's originals and focal points, and makes thumbnails from them in memory.
+import io
+import sha256 { Sha256 }
+import ./focus
+import ./geometry { Point }
+import ./ppm
+import ./scale { Scaler }
+import ./style { Format }
+import ./thumbnail { Fingerprint, Recipe }
+
+const originals = "originals"
+
+// Pixels are read in pieces of about this size, or a row at a time if that's more.
+const piece_bytes = 1 << 18
+
+// An original as it was when its album was read, with a recipe for each of the style's sizes.
+pub data Picture { name: Text, stat: io.Stat, header: ppm.Header, recipes: List<Recipe> }
+
+pub type BadPicture = damaged(name: Text, flaw: ppm.Flaw) | focus_outside(name: Text)
+
+pub BadPicture is Shown {
+  fn text(self) -> LogLine {
+    match self {
+      :damaged(name, flaw) => "can't read {name}: {flaw.message}"
+      :focus_outside(name) => "the focal point of {name} is outside the picture"
+    }
+  }
+}
+
+// Returns all of an album's pictures, or fails. It reads only their headers.
+pub fn read_all(album: io.Folder, formats: [Format]) -> List<Picture> {
+  // A hidden file is an upload that isn't finished, or something like .DS_Store.
+  names = album.list_names(originals).filter(name => not name.starts_with("."))
+  focus_text = album.read_text(focus.file_name) catch io.Error { reason: :missing, .. } { "" }
+  points = focus.parse(focus_text, Set.of(names))
+  names.map(name => read_one(album, name, points.get(name), formats))
+}
+
+fn read_one(album: io.Folder, name: Str, chosen: Point?, formats: [Format]) -> Picture {
+  file = album.open("{originals}/{name}")
+  stat = file.stat()
+  size = file.size()
+  start = file.read_exact(0, min(size, ppm.max_header_bytes)) else fail file.error(:changed)
+  header = ppm.parse_header(start, size) catch flaw { fail BadPicture.damaged(name, flaw) }
+  point = chosen else header.extent.middle()
+  recipes = formats.map(format => {
+    Recipe.of(name, header.extent, point, format) else fail BadPicture.focus_outside(name)
+  })
+
+  Picture { name, stat, header, recipes }
+}
+
+// Returns the file for each of these recipes, and reads the original just once.
+pub fn Picture.make(self, album: io.Folder, recipes: [Recipe]) -> List<List<u8>> {
+  var scalers = recipes.map(recipe => Scaler(recipe.crop, recipe.extent))
+  source = @each_row(album, (y, row) => for edit scaler in scalers { scaler.add_row(y, row) })
+  List.filled_by(recipes.size, i => recipes[i].encode(source, scalers[i].pixels))
+}
+
+pub fn Picture.fingerprint(self, album: io.Folder) -> Fingerprint {
+  @each_row(album, (_, _) => {})
+}
+
+// Returns the fingerprint of the very bytes that were passed on. Fails if the file is no longer the
+// one whose header was read.
+fn Picture.each_row(self, album: io.Folder, handle: fn(Int, [u8])) -> Fingerprint {
+  file = album.open("{originals}/{@name}")
+  var hash = Sha256.new()
+  hash.add(file.read_exact(0, @header.size) else fail file.error(:changed))
+
+  height = @header.extent.height
+  row_bytes = @header.extent.width * ppm.channels
+  rows_in_piece = min(piece_bytes.ceil_div(row_bytes), height)
+  var buffer = List.filled(rows_in_piece * row_bytes, u8(0))
+  for top in 0..height by rows_in_piece {
+    rows = min(rows_in_piece, height - top)
+    edit piece = buffer[..rows * row_bytes]
+    count = file.read_at(@header.size + top * row_bytes, edit piece)
+    if count < piece.size { fail file.error(:changed) }
+    hash.add(piece)
+    for i in 0..rows { handle(top + i, piece[i * row_bytes..(i + 1) * row_bytes]) }
+  }
+
+  if file.stat() != @stat { fail file.error(:changed) }
+  hash.digest()
+}
