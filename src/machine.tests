@@ -1,0 +1,32 @@
+// Helpers that set up and inspect a library, called lib, on a simulated machine.
+import server/scenarios { main_host, write_file }
+import ./samples { gradient }
+
+pub type Files = Map<Text, List<u8>>
+
+// Adds an album whose pictures are 0.ppm, 1.ppm and so on. Each has one old thumbnail.
+pub fn add_album(name: Str, picture_count: Int, old_bytes: Int = 3) {
+  main_host().edit_disk(disk => { disk.folders["lib/{name}/originals"] = true })
+  for i in 0..picture_count {
+    write_file("lib/{name}/originals/{i}.ppm", gradient(8, 4, u8(i)))
+    write_file("lib/{name}/thumbnails/small.{i}.ppm", "o".repeat(old_bytes))
+  }
+}
+
+// Returns all the files below a folder, by their paths from it.
+pub fn files_in(folder: Str) -> Files {
+  main_host().edit_disk(disk => {
+    var found = Files()
+    for path, contents in disk.files {
+      if path.strip_prefix("{folder}/") is some(name) { found[name] = contents }
+    }
+
+    found
+  })
+}
+
+pub fn shown(album: Str) -> Files { files_in("lib/{album}/thumbnails") }
+
+pub fn has_staging(album: Str) -> Bool {
+  main_host().edit_disk(disk => disk.is_folder("lib/{album}/.thumbnails.staged"))
+}

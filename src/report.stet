@@ -1,0 +1,27 @@
+// Tells the operator what became of each album, as it happens.
+
+pub type Report { switched: Int = 0, kept: Int = 0, has_trouble: Bool = false }
+
+pub fn Report.new() -> Report { Report {} }
+
+pub fn Report.add_switched(edit self, album: Str) {
+  @switched += 1
+  Console.line("switched {album}")
+}
+
+pub fn Report.add_kept(edit self, album: Str, reason: LogLine) {
+  @kept += 1
+  @has_trouble = true
+  Console.line("kept {album}: {reason}")
+}
+
+pub fn Report.add_not_cleared(edit self, album: Str, reason: LogLine) {
+  @has_trouble = true
+  Log.line("rethumb: couldn't clean up in {album}: {reason}")
+}
+
+// Prints the totals, and returns the exit code.
+pub fn Report.finish(self) -> u8 {
+  Console.line("{@switched} switched, {@kept} kept")
+  if @has_trouble { 1 } else { 0 }
+}

@@ -1,0 +1,48 @@
+// Every change to the disk is made here. New thumbnails are gathered in a hidden folder in their
+// album, which then trades places with the shown one in a single step.
+import file_details
+import io
+
+pub const shown = "thumbnails"
+
+// This holds the new thumbnails before a switch, and the old ones after it.
+pub const staged = ".thumbnails.staged"
+
+// Makes an empty staging folder. It has the shown one's permissions before anything is put in it,
+// so a private album stays private.
+pub fn prepare(album: io.Folder) {
+  clear(album)
+  album.make_folders(staged)
+  if album.exists(shown) {
+    is_copied = file_details.copy_permissions(album.subfolder(shown), album.subfolder(staged))
+    if not is_copied { fail album.error(shown, :denied) }
+  }
+}
+
+// A thumbnail gets its name only once its bytes are on the disk.
+pub fn add(album: io.Folder, name: Str, contents: [u8]) {
+  draft = "{staged}/.{name}"
+  predecessor = "{shown}/{name}"
+  has_predecessor = album.stat(predecessor)?.kind == :file
+  file = album.create_new(draft, replacing: if has_predecessor { predecessor } else { none })
+  file.add(contents)
+  file.sync()
+  file.close()
+  album.rename(draft, "{staged}/{name}", durable: false)
+}
+
+// Shows the staged thumbnails. The `clear` that follows makes that durable.
+pub fn switch(album: io.Folder) {
+  album.sync(staged)
+  if not album.exists(shown) { return album.rename(staged, shown, durable: false) }
+
+  // Two renames would leave the album with no thumbnails for a moment, so there's no fallback.
+  if not album.swap(staged, shown, durable: false) { fail album.error(shown, :unsupported) }
+}
+
+// Removes the staging folder. Any switch is synced first, even an earlier run's, or a power cut
+// could bring back an old folder that's half empty.
+pub fn clear(album: io.Folder) {
+  album.sync()
+  album.remove_tree(staged)
+}
