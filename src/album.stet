@@ -1,9 +1,10 @@
 // Takes one album from its old thumbnails to its new ones.
 import cores
 import io
-import ./pictures
+import ./pictures { Picture }
 import ./staging
 import ./style { Format }
+import ./thumbnail { Recipe }
 
 // The service changed the album's pictures or focal points while it was being staged.
 pub data Changed {}
@@ -12,17 +13,65 @@ pub Changed is Shown {
   fn text(self) -> LogLine { "it changed while it was being converted" }
 }
 
-// If this fails, the album still shows its old thumbnails. Either way, the staging folder is left
-// for the caller to clear.
-pub fn convert(album: io.Folder, formats: [Format]) {
+// What it takes to switch an album.
+pub type Job {
+  pictures: List<Picture>,
+  // The names of the thumbnails that an earlier run staged, and that are still right.
+  pub readonly reusable: Set<Text>,
+}
+
+// Returns none if the album already shows just its new thumbnails.
+pub fn survey(album: io.Folder, formats: [Format]) -> Job? {
   all = pictures.read_all(album, formats)
-  staging.prepare(album)
-  _ = cores.map(all, picture => {
-    for i, file in picture.make(album, picture.recipes) {
-      staging.add(album, picture.recipes[i].name, file)
+  if is_up_to_date(album, all) { return none }
+  Job { pictures: all, reusable: finished_in(album, staging.staged, all) }
+}
+
+fn is_up_to_date(album: io.Folder, all: [Picture]) -> Bool {
+  count = all.sum(picture => picture.recipes.size)
+  album.exists(staging.shown)
+    and album.list_names(staging.shown).size == count
+    and finished_in(album, staging.shown, all).size == count
+}
+
+// Returns the names of the files in `folder` that are exactly the new thumbnails.
+fn finished_in(album: io.Folder, folder: Str, all: [Picture]) -> Set<Text> {
+  var sizes = Map<Text, Int>()
+  if album.stat(folder)?.kind == :folder {
+    for entry in album.list(folder) {
+      if entry.stat.kind is :file { sizes[entry.name] = entry.stat.size }
     }
+  }
+
+  names = cores.map(all, picture => {
+    // The sizes rule out nearly all old thumbnails, without reading their originals.
+    candidates = picture.recipes.filter(recipe => sizes.get(recipe.name) == recipe.file_size())
+    if candidates.is_empty() { return List<Text>() }
+    source = picture.fingerprint(album)
+    candidates
+      .filter(recipe => recipe.is_finished(source, album.read("{folder}/{recipe.name}")))
+      .map(recipe => recipe.name)
   })
 
-  if pictures.read_all(album, formats) != all { fail Changed {} }
+  Set.of(names.flat_map(each_picture => each_picture))
+}
+
+fn Job.missing_of(self, picture: Picture) -> List<Recipe> {
+  picture.recipes.filter(recipe => not @reusable.has(recipe.name))
+}
+
+pub fn Job.missing(self) -> List<Recipe> { @pictures.flat_map(picture => @missing_of(picture)) }
+
+// If this fails, the album still shows its old thumbnails. Either way, the staging folder is left
+// for the caller to clear.
+pub fn Job.convert(self, album: io.Folder, formats: [Format]) {
+  staging.prepare(album, @reusable)
+  _ = cores.map(@pictures, picture => {
+    recipes = @missing_of(picture)
+    if recipes.is_empty() { return }
+    for i, file in picture.make(album, recipes) { staging.add(album, recipes[i].name, file) }
+  })
+
+  if pictures.read_all(album, formats) != @pictures { fail Changed {} }
   staging.switch(album)
 }

@@ -20,8 +20,12 @@ pub fn convert(library: io.Folder, formats: [Format], edit report: Report) {
     }
 
     {
-      album.convert(folder, formats)
-      report.add_switched(name)
+      if album.survey(folder, formats) is some(job) {
+        job.convert(folder, formats)
+        report.add_switched(name, job.missing().size, job.reusable.size)
+      } else {
+        report.add_up_to_date()
+      }
     } catch e {
       report.add_kept(name, "{e}")
     }

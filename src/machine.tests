@@ -1,5 +1,5 @@
 // Helpers that set up and inspect a library, called lib, on a simulated machine.
-import server/scenarios { main_host, write_file }
+import server/scenarios { main_host, remove_file, run_command, write_file }
 import ./samples { gradient }
 
 pub type Files = Map<Text, List<u8>>
@@ -29,4 +29,16 @@ pub fn shown(album: Str) -> Files { files_in("lib/{album}/thumbnails") }
 
 pub fn has_staging(album: Str) -> Bool {
   main_host().edit_disk(disk => disk.is_folder("lib/{album}/.thumbnails.staged"))
+}
+
+// Leaves an album as a kill just before its switch would. The command has to convert only this one.
+pub fn stage_without_switching(album: Str, command: Str) {
+  before = shown(album)
+  _ = run_command(command)
+  for name, contents in shown(album) {
+    write_file("lib/{album}/.thumbnails.staged/{name}", contents)
+    remove_file("lib/{album}/thumbnails/{name}")
+  }
+
+  for name, contents in before { write_file("lib/{album}/thumbnails/{name}", contents) }
 }

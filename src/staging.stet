@@ -8,10 +8,10 @@ pub const shown = "thumbnails"
 // This holds the new thumbnails before a switch, and the old ones after it.
 pub const staged = ".thumbnails.staged"
 
-// Makes an empty staging folder. It has the shown one's permissions before anything is put in it,
-// so a private album stays private.
-pub fn prepare(album: io.Folder) {
-  clear(album)
+// Makes a staging folder with only the files in `keep`. It has the shown one's permissions before
+// anything is added, so a private album stays private.
+pub fn prepare(album: io.Folder, keep: Set<Text>) {
+  clear(album, keep)
   album.make_folders(staged)
   if album.exists(shown) {
     is_copied = file_details.copy_permissions(album.subfolder(shown), album.subfolder(staged))
@@ -40,9 +40,14 @@ pub fn switch(album: io.Folder) {
   if not album.swap(staged, shown, durable: false) { fail album.error(shown, :unsupported) }
 }
 
-// Removes the staging folder. Any switch is synced first, even an earlier run's, or a power cut
-// could bring back an old folder that's half empty.
-pub fn clear(album: io.Folder) {
+// Removes all that's staged but `keep`, and the folder too if that's empty. Any switch is synced
+// first, even an earlier run's, or a power cut could bring back an old folder that's half empty.
+pub fn clear(album: io.Folder, keep: Set<Text> = Set()) {
   album.sync()
-  album.remove_tree(staged)
+  if keep.is_empty() { return album.remove_tree(staged) }
+  for name in album.list_names(staged) {
+    if not keep.has(name) { album.remove_tree("{staged}/{name}", durable: false) }
+  }
+
+  album.sync(staged)
 }
