@@ -1,6 +1,10 @@
 // These tests run the real main on a simulated machine.
 import file_details
-import server/scenarios { CommandResult, main_host, run_command, write_file }
+import io
+import sim
+import server/scenarios {
+  CommandResult, check_concurrent, kill, main_host, power_loss, run_command, write_file,
+}
 import ./machine { add_album, files_in, has_staging, shown, stage_without_switching }
 import ./samples { gradient }
 
@@ -113,5 +117,109 @@ test "staged thumbnails are reused only if they're whole and still right" with s
 
     expect run_command(command).stdout.contains("switched a: 4 made, 4 reused\n")
     expect shown("a") == shown("b") and shown("a").size == 8
+  })
+}
+
+// Adds an album, and returns the thumbnails that an undisturbed run gives its twin.
+fn add_album_to_disturb(name: Str, picture_count: Int) -> machine.Files {
+  add_album("twin", picture_count)
+  expect run_command(command).exit_code == 0
+  new = shown("twin")
+  io.remove_tree("lib/twin")
+  add_album(name, picture_count)
+  new
+}
+
+test "whatever fails, an album is all old or all new, and the next run finishes" with scenarios {
+  set_time_limit(120s)
+  with_tool(() => {
+    new = add_album_to_disturb("a", 2)
+    before = shown("a")
+    originals = files_in("lib/a/originals")
+
+    first = simulate(() => run_command(command))
+    expect shown("a") == new or (shown("a") == before and first.exit_code != 0)
+    if first.stdout.contains("kept a") { expect shown("a") == before }
+
+    expect run_command(command).exit_code == 0
+    power_loss()
+    expect shown("a") == new and not has_staging("a")
+    expect files_in("lib/a/originals") == originals
+  })
+}
+
+test "a run that follows a kill can itself fail anywhere" with scenarios {
+  set_time_limit(120s)
+  with_tool(() => {
+    new = add_album_to_disturb("a", 1)
+    before = shown("a")
+
+    // It's killed between its switch and the sync that would have made that durable.
+    stage_without_switching("a", command)
+    expect io.swap("lib/a/.thumbnails.staged", "lib/a/thumbnails", durable: false)
+
+    _ = simulate(() => run_command(command))
+    power_loss()
+    expect shown("a") == new or shown("a") == before
+  })
+}
+
+test "after a kill at any point, all that was finished is reused" with scenarios {
+  set_time_limit(120s)
+  with_tool(() => {
+    new = add_album_to_disturb("a", 2)
+    before = shown("a")
+    operation = each(1..=250)
+    (_, killed) =
+      sim.pause_at_file_operation(operation, 1m, () => run_command(command), _ => kill())
+    if operation == 250 { expect killed is none }  // So no operation was left out.
+
+    expect shown("a") == new or shown("a") == before
+    finished = files_in("lib/a/.thumbnails.staged").count((name, _) => new.has(name))
+    expected = if shown("a") == new {
+      "0 switched, 1 up to date"
+    } else {
+      "switched a: {4 - finished} made, {finished} reused"
+    }
+
+    expect run_command(command).stdout.starts_with(expected)
+    expect shown("a") == new and not has_staging("a")
+  })
+}
+
+// Does what the service does for a new picture, if the last thumbnail is being staged just now.
+fn upload_during_staging() -> Bool {
+  if not files_in("lib/a/.thumbnails.staged").has(".wide.0.ppm") { return false }
+  write_file("lib/a/originals/new.ppm", gradient(8, 4))
+  write_file("lib/a/thumbnails/small.new.ppm", "old")
+  true
+}
+
+test "a picture that arrives during staging doesn't lose its thumbnail" with scenarios {
+  with_tool(() => {
+    for operation in 1..1000 {
+      io.remove_tree("lib")
+      add_album("a", 1)
+      (result, uploaded) = sim.pause_at_file_operation(
+        operation,
+        1m,
+        () => run_command(command),
+        _ => upload_during_staging(),
+      )
+      expect uploaded is not none
+      if uploaded == false { continue }
+
+      expect result.stdout.starts_with("kept a: it changed while it was being converted")
+      expect shown("a").keys().sorted() == ["small.0.ppm", "small.new.ppm"]
+      break
+    }
+  })
+}
+
+test "two runs at once act as if one ran after the other" with scenarios {
+  set_time_limit(120s)
+  with_tool(() => {
+    add_album("a", 1)
+    check_concurrent(command, "lib --size other=1x1", busy: ["another run"])
   })
 }
