@@ -1,0 +1,76 @@
+// Orders the albums so that as many as possible switch. An album needs room for its new thumbnails
+// while the old ones are still there, and only then gives the old ones' space back.
+
+// These are all in bytes. An earlier run has already made `staged` of the `new`.
+pub data Cost { new: Size, staged: Size = 0, freed: Size } where staged <= new
+
+pub data Candidate { album: Text, cost: Cost }
+
+pub fn Cost.need(self) -> Size { @new - @staged }
+
+// How much more room there is after the switch. It's negative if the album grows.
+fn Cost.gain(self) -> Int { @freed - @need() }
+
+spec fn room_after(switched: [Candidate], room: Int) -> Int {
+  room + switched.sum(one => one.cost.freed - (one.cost.new - one.cost.staged))
+}
+
+// Returns the albums to switch, in order. Those that are left out keep their old thumbnails.
+pub fn order(candidates: [Candidate], room: Int) -> List<Candidate> {
+  // Each album fits in the room that those before it leave.
+  claim every turn, one in result {
+    one.cost.new - one.cost.staged <= room_after(result[..turn], room)
+  }
+
+  // No album's space is counted twice.
+  claim every one: Candidate {
+    result.count(other => other == one) <= candidates.count(other => other == one)
+  }
+
+  queue = candidates.sorted_by(one => priority(one.cost))
+  given_up = give_up_largest(queue, room)
+  var chosen = List<Candidate>(), left = room
+  for position, one in queue {
+    invariant every counted: Candidate {
+      chosen.count(other => other == counted) <= queue[..position].count(other => other == counted)
+    }
+
+    if one.cost.need() <= left and not given_up.has(position) {
+      chosen.push(one)
+      left += one.cost.gain()
+    }
+  }
+
+  chosen
+}
+
+// The albums that shrink go first, from the one that needs least, since each makes room for the
+// next. Of those that grow, the ones that give most back go first, while there's room to hold both
+// their sets.
+fn priority(cost: Cost) -> (Int, Int) {
+  if cost.gain() >= 0 { (0, cost.need()) } else { (1, -cost.freed) }
+}
+
+// Returns the positions of the growing albums to leave out. Whenever one doesn't fit, it gives up
+// whichever grows most so far. That's Moore and Hodgson's algorithm, which leaves out the fewest.
+fn give_up_largest(queue: [Candidate], room: Int) -> Set<Int> {
+  var given_up = Set<Int>(), growing = Heap<(Int, Int)>(), left = room
+  for position, one in queue {
+    fits = one.cost.need() <= left
+    gain = one.cost.gain()
+    if gain >= 0 {
+      if fits { left += gain }
+      continue
+    }
+
+    left += gain
+    growing.push((-gain, position), (a, b) => a > b)
+    if not fits {
+      (growth, largest) = growing.pop((a, b) => a > b) else panic("one was just added")
+      given_up.add(largest)
+      left += growth
+    }
+  }
+
+  given_up
+}

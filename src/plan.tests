@@ -1,0 +1,46 @@
+type Blocks = Int where 0 <= it <= 12
+type FewAlbums = List<(Blocks, Blocks)> where it.size <= 6
+
+// Each pair is an album's new size and its old one. The albums are named 0, 1 and so on.
+fn albums(sizes: [(Blocks, Blocks)]) -> List<Candidate> {
+  List.filled_by(sizes.size, i => Candidate {
+    album: "{i}",
+    cost: Cost { new: sizes[i].0, freed: sizes[i].1 },
+  })
+}
+
+fn names(chosen: [Candidate]) -> Text { chosen.map(one => one.album).join(" ") }
+
+// Tries every order.
+fn most_that_can_switch(waiting: [Candidate], room: Int) -> Int {
+  var most = 0
+  for one in waiting {
+    if one.cost.new > room { continue }
+    rest = waiting.filter(other => other != one)
+    most = max(most, 1 + most_that_can_switch(rest, room - one.cost.new + one.cost.freed))
+  }
+
+  most
+}
+
+test "the space that one album frees lets a larger one in" {
+  expect names(order(albums([(9, 9), (5, 9), (2, 5)]), 2)) == "2 1 0"
+  expect names(order(albums([(9, 9), (5, 9), (2, 5)]), 1)) == ""
+}
+
+test "an album that needs much for a moment goes before one that keeps it" {
+  expect names(order(albums([(3, 0), (10, 9)]), 10)) == "1 0"
+}
+
+test "one album that grows a lot gives way to two that grow a little" {
+  expect names(order(albums([(10, 2), (4, 1), (4, 1)]), 10)) == "1 2"
+}
+
+test "nothing switches in a library that's already over its budget" {
+  expect order(albums([(0, 5), (1, 9)]), -1).is_empty()
+}
+
+test "no other order switches more albums" (sizes: FewAlbums, room: Blocks, more_room: Blocks) {
+  all = albums(sizes)
+  expect order(all, room + more_room).size == most_that_can_switch(all, room + more_room)
+}
