@@ -2,6 +2,8 @@
 import cores
 import io
 import ./pictures { Picture }
+import ./plan { Cost }
+import ./space { Usage }
 import ./staging
 import ./style { Format }
 import ./thumbnail { Recipe }
@@ -62,10 +64,17 @@ fn Job.missing_of(self, picture: Picture) -> List<Recipe> {
 
 pub fn Job.missing(self) -> List<Recipe> { @pictures.flat_map(picture => @missing_of(picture)) }
 
-// If this fails, the album still shows its old thumbnails. Either way, the staging folder is left
-// for the caller to clear.
+pub fn Job.cost(self, usage: Usage) -> Cost {
+  all = @pictures.flat_map(picture => picture.recipes)
+  reused = all.filter(recipe => @reusable.has(recipe.name))
+  staged = if reused.is_empty() { 0 } else { space.planned(reused) }
+  Cost { new: space.planned(all), staged, freed: usage.shown }
+}
+
+// Expects only the reusable thumbnails to be staged. If this fails, the album still shows its old
+// ones. Either way, the staging folder is left for the caller to clear.
 pub fn Job.convert(self, album: io.Folder, formats: [Format]) {
-  staging.prepare(album, @reusable)
+  staging.prepare(album)
   _ = cores.map(@pictures, picture => {
     recipes = @missing_of(picture)
     if recipes.is_empty() { return }

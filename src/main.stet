@@ -1,17 +1,33 @@
-// rethumb LIBRARY --size LABEL=WIDTHxHEIGHT...
+// rethumb LIBRARY --size LABEL=WIDTHxHEIGHT... [--budget BYTES]
 import cli
 import io
+import settings
+import system
 import ./library
-import ./report { Report }
 import ./style { Style }
 
 // Remakes a photo library's thumbnails in new sizes, switching one whole album at a time.
 data Options {
   library: cli.File,  // the folder that has a folder for each album
   sizes: Style,       // a size to make, such as small=160x160. Repeat it for each one
+  budget: Budget?,    // the most that all thumbnails, old and new, may take at once, such as 20G
 }
 
-Options is cli.Cli { library as "LIBRARY", sizes as "--size LABEL=WxH" }
+Options is cli.Cli {
+  library as "LIBRARY", sizes as "--size LABEL=WxH", budget as "--budget BYTES"
+}
+
+type Budget { bytes: Size }
+
+Budget is Shown, FromText {
+  misfit = "expected a number of bytes, such as 500M or 20G"
+
+  fn text(self) -> Text { "{@bytes}" }
+
+  fn read(text: Str) -> Budget? {
+    Budget { bytes: try Size.of(try settings.SizeBase.binary.parse_size(text)) }
+  }
+}
 
 fn run(options: Options) -> u8 {
   folder = io.Folder.open_to_edit(options.library.path())
@@ -21,9 +37,8 @@ fn run(options: Options) -> u8 {
     return io.report(2, "rethumb: another run is using this library")
   }
 
-  var progress = Report()
-  library.convert(folder, options.sizes, edit progress)
-  progress.finish()
+  budget = options.budget?.bytes else system.no_limit
+  library.convert(folder, options.sizes, budget).finish()
 }
 
 fn main() -> u8 {

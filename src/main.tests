@@ -77,6 +77,7 @@ test "a run that can't start exits with 2" with scenarios {
     expect run_command("lib").exit_code == 2
     expect run_command("lib --size 2x2").stderr.contains("LABEL=WIDTHxHEIGHT")
     expect run_command("lib --size a=1x1 --size a=2x2").stderr.contains("different labels")
+    expect run_command("{command} --budget {each("-1", "lots", "99999P")}").exit_code == 2
   })
 }
 
@@ -221,5 +222,66 @@ test "two runs at once act as if one ran after the other" with scenarios {
   with_tool(() => {
     add_album("a", 1)
     check_concurrent(command, "lib --size other=1x1", busy: ["another run"])
+  })
+}
+
+// An album with one picture takes 12,394 bytes in the new style: a block for its folder and for
+// each of two files, and 106 for their names. These two take 106,712 now.
+fn add_shrinking_albums() {
+  add_album("large", 3, old_bytes: 20_000)  // This needs 28,990, and frees 65,698.
+  add_album("small", 1, old_bytes: 36_864)  // This needs 12,394, and frees 41,014.
+}
+
+test "the album that frees space goes first, and one byte less stops both" with scenarios {
+  with_tool(() => {
+    add_shrinking_albums()
+    before = files_in("lib")
+    expect run_command("{command} --budget {106_712 + 12_394 - 1}") == CommandResult {
+      exit_code: 1,
+      stdout: "kept large: it needs 28990 bytes of room, and 12393 are left\n"
+        + "kept small: it needs 12394 bytes of room, and 12393 are left\n"
+        + "0 switched, 0 up to date, 2 kept\n",
+    }
+
+    expect run_command("{command} --budget 100K").stdout.contains("is 4312 over its budget")
+    expect files_in("lib") == before
+
+    expect run_command("{command} --budget {106_712 + 12_394}") == CommandResult {
+      stdout: "switched small: 2 made, 0 reused\nswitched large: 6 made, 0 reused\n"
+        + "2 switched, 0 up to date, 0 kept\n",
+    }
+  })
+}
+
+test "the disk's free space is a limit too" with scenarios {
+  with_tool(() => {
+    add_shrinking_albums()
+    main_host().edit_disk(disk => { disk.free_bytes = 12_000 })
+    expect run_command("{command} --budget 1G").stdout
+      .ends_with("0 switched, 0 up to date, 2 kept\n")
+    main_host().edit_disk(disk => { disk.free_bytes = 13_000 })
+    expect run_command(command).stdout.starts_with("switched small")
+    expect shown("large").size == 6
+  })
+}
+
+test "space that a failed album was to free isn't spent" with scenarios {
+  with_tool(() => {
+    add_shrinking_albums()
+    main_host().edit_disk(disk => { disk.denied = ["lib/small/.thumbnails.staged/.wide.0.ppm"] })
+    before = files_in("lib")
+    result = run_command("{command} --budget {106_712 + 12_394}")
+    expect result.stdout.contains("access is denied\nkept large: it needs 28990 bytes of room")
+    expect files_in("lib") == before and not has_staging("small")
+  })
+}
+
+test "room that a failed album was to take goes to another" with scenarios {
+  with_tool(() => {
+    add_album("a", 1)
+    add_album("b", 1)  // The budget has room for only one of them.
+    main_host().edit_disk(disk => { disk.denied = ["lib/a/.thumbnails.staged/.wide.0.ppm"] })
+    result = run_command("{command} --budget 29000")
+    expect result.stdout.starts_with("kept a") and result.stdout.contains("switched b")
   })
 }

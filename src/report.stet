@@ -17,6 +17,17 @@ pub fn Report.add_kept(edit self, album: Str, reason: LogLine) {
   Console.line("kept {album}: {reason}")
 }
 
+pub fn Report.add_no_room(edit self, album: Str, need: Int, room: Int) {
+  @add_kept(
+    album,
+    if room >= 0 {
+      "it needs {need} bytes of room, and {room} are left"
+    } else {
+      "it needs {need} bytes of room, and the library is {-room} over its budget"
+    },
+  )
+}
+
 pub fn Report.add_not_cleared(edit self, album: Str, reason: LogLine) {
   @has_trouble = true
   Log.line("rethumb: couldn't clean up in {album}: {reason}")

@@ -8,10 +8,9 @@ pub const shown = "thumbnails"
 // This holds the new thumbnails before a switch, and the old ones after it.
 pub const staged = ".thumbnails.staged"
 
-// Makes a staging folder with only the files in `keep`. It has the shown one's permissions before
-// anything is added, so a private album stays private.
-pub fn prepare(album: io.Folder, keep: Set<Text>) {
-  clear(album, keep)
+// Makes the staging folder, if there's none. It has the shown one's permissions before anything is
+// added, so a private album stays private.
+pub fn prepare(album: io.Folder) {
   album.make_folders(staged)
   if album.exists(shown) {
     is_copied = file_details.copy_permissions(album.subfolder(shown), album.subfolder(staged))

@@ -1,0 +1,56 @@
+// Counts the disk space that thumbnails take. Files that exist and files that are planned are
+// counted in the same way, so a plan's numbers come true.
+import io
+import ./staging
+import ./thumbnail { Recipe }
+
+const block = 4096
+
+// A file takes whole blocks, and an entry in its folder, whose own blocks may be only half full.
+fn file_bytes(name: Str, size: Int) -> Int { size.round_up(block) + 2 * name.size + 32 }
+
+// Returns the space for a folder of these thumbnails.
+pub fn planned(recipes: [Recipe]) -> Size {
+  block + recipes.sum(recipe => file_bytes(recipe.name, recipe.file_size()))
+}
+
+pub data Usage { shown: Size = 0, staged: Size = 0 }
+
+pub fn measure(album: io.Folder) -> Usage {
+  Usage { shown: folder_bytes(album, staging.shown), staged: folder_bytes(album, staging.staged) }
+}
+
+fn folder_bytes(album: io.Folder, folder: Str) -> Size {
+  if album.stat(folder)?.kind != :folder { return 0 }
+  block + album.walk(folder, _ => true).sum(entry => file_bytes(entry.name, entry.stat.size))
+}
+
+// Returns none if the file system doesn't say.
+fn free_bytes(folder: io.Folder) -> Int? {
+  match Disk.free_space(folder.handle) {
+    :ok(bytes) => bytes
+    :failed(:unsupported) => none
+    :failed(reason) => fail folder.error("", reason)
+  }
+}
+
+// What each album's thumbnails took when they were last measured.
+pub type Ledger { budget: Size, albums: Map<Text, Size> = Map(), used: Int = 0 }
+  claim @used == @albums.values().sum()
+
+pub fn Ledger.new(budget: Size) -> Ledger { Ledger { budget } }
+
+pub fn Ledger.record(edit self, album: Str, usage: Usage) {
+  bytes = usage.shown + usage.staged
+  @used += bytes - (@albums.get(album) else 0)
+  @albums[album] = bytes
+}
+
+// Returns how much more may be written in this folder, which is negative if the library is over
+// its budget. The disk is asked each time, since other programs use it too.
+pub fn Ledger.room(self, folder: io.Folder) -> Int {
+  claim if succeeds { result + @albums.values().sum() <= @budget }
+
+  unspent = @budget - @used
+  if free_bytes(folder) is some(free) { min(unspent, free) } else { unspent }
+}
