@@ -19,6 +19,14 @@ pub fn convert(library: io.Folder, formats: [Format], budget: Size) -> Report {
     if run.survey(name) is some(cost) { waiting.push(Candidate { album: name, cost }) }
   }
 
+  discarded = plan.to_discard(waiting, run.ledger.room(library))
+  for edit one in waiting {
+    if discarded.has(one.album) {
+      run.clear(one.album)
+      one = one.afresh()
+    }
+  }
+
   // An album that fails upsets the plan, so the rest are planned again until that stops helping.
   loop {
     count = waiting.size
@@ -26,8 +34,12 @@ pub fn convert(library: io.Folder, formats: [Format], budget: Size) -> Report {
     if waiting.size == count { break }
   }
 
+  for one in waiting {
+    if one.cost.staged > 0 { run.clear(one.album) }
+  }
+
   room = run.ledger.room(library)
-  for one in waiting { run.report.add_no_room(one.album, one.cost.need(), room) }
+  for one in waiting { run.report.add_no_room(one.album, one.cost.new, room) }
   run.report
 }
 

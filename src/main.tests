@@ -285,3 +285,41 @@ test "room that a failed album was to take goes to another" with scenarios {
     expect result.stdout.starts_with("kept a") and result.stdout.contains("switched b")
   })
 }
+
+test "what a killed run staged makes way for albums that can now switch" with scenarios {
+  with_tool(() => {
+    add_album("big", 9)
+    stage_without_switching("big", command)
+    add_album("small", 1)
+    before = shown("big")
+
+    result = run_command("{command} --budget 64K")
+    expect result.stdout.starts_with("switched small: 2 made, 0 reused\nkept big: it needs 78778 ")
+    expect shown("big") == before and not has_staging("big")
+  })
+}
+
+// No file or folder can take less than this on a disk with 4 KiB blocks.
+fn least_space_taken() -> Int {
+  thumbnails = files_in("lib").filter_map((path, contents) => {
+    if path.contains("thumbnails") { contents.size.round_up(4096) } else { none }
+  })
+
+  thumbnails.sum() + ["large", "small"].sum(album => if has_staging(album) { 8192 } else { 4096 })
+}
+
+test "a tight budget is kept at every moment, and is still enough after a kill" with scenarios {
+  set_time_limit(120s)
+  with_tool(() => {
+    add_shrinking_albums()
+    budget = 106_712 + 12_394
+    tight = "{command} --budget {budget}"
+    operation = each(1..=800)
+    (_, killed) = sim.pause_at_file_operation(operation, 1m, () => run_command(tight), _ => kill())
+    if operation == 800 { expect killed is none }  // So no operation was left out.
+
+    expect least_space_taken() <= budget
+    expect run_command(tight).exit_code == 0
+    expect shown("small").size == 2 and shown("large").size == 6
+  })
+}

@@ -44,6 +44,21 @@ pub fn order(candidates: [Candidate], room: Int) -> List<Candidate> {
   chosen
 }
 
+pub fn Candidate.afresh(self) -> Candidate {
+  Candidate { ..self, cost: Cost { ..@cost, staged: 0 } }
+}
+
+// Returns the albums whose staged thumbnails should go, since they only take up room. Those are the
+// ones that won't switch, or all of them if more albums can switch that way.
+pub fn to_discard(candidates: [Candidate], room: Int) -> Set<Text> {
+  begun = candidates.filter(one => one.cost.staged > 0)
+  resumed = order(candidates, room)
+  afresh = order(candidates.map(one => one.afresh()), room + begun.sum(one => one.cost.staged))
+  worth_keeping =
+    Set.of(if resumed.size >= afresh.size { resumed.map(one => one.album) } else { [] })
+  Set.of(begun.map(one => one.album)).difference(worth_keeping)
+}
+
 // The albums that shrink go first, from the one that needs least, since each makes room for the
 // next. Of those that grow, the ones that give most back go first, while there's room to hold both
 // their sets.

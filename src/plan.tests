@@ -44,3 +44,32 @@ test "no other order switches more albums" (sizes: FewAlbums, room: Blocks, more
   all = albums(sizes)
   expect order(all, room + more_room).size == most_that_can_switch(all, room + more_room)
 }
+
+test "staged thumbnails are discarded if they're in the way" {
+  begun = Candidate { album: "begun", cost: Cost { new: 10, staged: 6, freed: 0 } }
+  expect to_discard([begun], 4).is_empty()
+  expect to_discard([begun], 3).keys() == ["begun"]
+  expect to_discard(albums([(5, 0), (5, 0)]) + [begun], 4).keys() == ["begun"]
+}
+
+test "a kill costs neither an album nor what was staged" (
+  sizes: FewAlbums,
+  room: Blocks,
+  kill_turn: u8,
+  progress: Blocks,
+) {
+  first = order(albums(sizes), room)
+  if first.is_empty() { return }
+  done = first[..Int(kill_turn) % first.size]
+  interrupted = first[done.size]
+  staged = min(progress, interrupted.cost.new)
+
+  var waiting = albums(sizes).filter(one => not done.has(one))
+  for edit one in waiting {
+    if one == interrupted { one.cost = Cost { ..one.cost, staged } }
+  }
+
+  left = room + done.sum(one => one.cost.freed - one.cost.new) - staged
+  expect to_discard(waiting, left).is_empty()
+  expect done.size + order(waiting, left).size == first.size
+}
