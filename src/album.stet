@@ -23,7 +23,7 @@ pub type Job {
 }
 
 // Returns none if the album already shows just its new thumbnails.
-pub fn survey(album: io.Folder, formats: [Format]) -> Job? {
+pub fn job_for(album: io.Folder, formats: [Format]) -> Job? {
   all = pictures.read_all(album, formats)
   if is_up_to_date(album, all) { return none }
   Job { pictures: all, reusable: finished_in(album, staging.staged, all) }

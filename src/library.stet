@@ -6,6 +6,7 @@ import ./report { Report }
 import ./space { Ledger, Usage }
 import ./staging
 import ./style { Format }
+import ./survey { Survey }
 
 type Run { library: read io.Folder, formats: [Format], ledger: Ledger, report: Report }
 
@@ -14,11 +15,7 @@ type Turn = settled | postponed(Cost)
 
 pub fn convert(library: io.Folder, formats: [Format], budget: Size) -> Report {
   var run = Run { library, formats, ledger: Ledger(budget), report: Report() }
-  var waiting = List<Candidate>()
-  for name in album_names(library) {
-    if run.survey(name) is some(cost) { waiting.push(Candidate { album: name, cost }) }
-  }
-
+  var waiting = run.sort_out(survey.all_albums(library, formats))
   discarded = plan.to_discard(waiting, run.ledger.room(library))
   for edit one in waiting {
     if discarded.has(one.album) {
@@ -43,31 +40,31 @@ pub fn convert(library: io.Folder, formats: [Format], budget: Size) -> Report {
   run.report
 }
 
-// A link is listed so that it gets reported, though it's never followed.
-fn album_names(library: io.Folder) -> List<Text> {
-  library.list()
-    .filter(entry => entry.stat.kind is :folder | :link and not entry.name.starts_with("."))
-    .map(entry => entry.name)
-}
-
-// Returns an album's cost if it has to be switched, and otherwise reports it.
-fn Run.survey(edit self, name: Str) -> Cost? {
-  {
-    folder = @library.subfolder(name)
-    usage = space.measure(folder)
-    @ledger.record(name, usage)
-    if album.survey(folder, @formats) is some(job) {
-      if usage.staged > 0 { @clear(name, job.reusable) }
-      return job.cost(usage)
+// Reports the albums that need no plan, and returns the others. It removes all that earlier runs
+// staged and that can't be reused.
+fn Run.sort_out(edit self, surveys: [Survey]) -> List<Candidate> {
+  var waiting = List<Candidate>()
+  for found in surveys {
+    name = found.album
+    if found.usage is some(usage) { @ledger.record(name, usage) }
+    has_leftovers = (found.usage?.staged else 0) > 0
+    match found.finding {
+      :up_to_date => {
+        @report.add_up_to_date()
+        @clear(name)  // Even with no leftovers, a killed run's switch may still need its sync.
+      }
+      :unreadable(reason) => {
+        @report.add_kept(name, reason)
+        if has_leftovers { @clear(name) }
+      }
+      :waiting(cost, reusable) => {
+        waiting.push(Candidate { album: name, cost })
+        if has_leftovers { @clear(name, reusable) }
+      }
     }
-
-    @report.add_up_to_date()
-  } catch e {
-    @report.add_kept(name, "{e}")
   }
 
-  @clear(name)
-  none
+  waiting
 }
 
 // Returns the albums that are still waiting.
@@ -96,7 +93,7 @@ fn Run.take_turn(edit self, name: Str) -> Turn {
 // The album is surveyed again, since hours may have passed since the plan was made.
 fn Run.try_to_switch(edit self, name: Str) -> Turn {
   folder = @library.subfolder(name)
-  job = album.survey(folder, @formats) else {
+  job = album.job_for(folder, @formats) else {
     @report.add_up_to_date()
     return :settled
   }

@@ -1,9 +1,11 @@
-// rethumb LIBRARY --size LABEL=WIDTHxHEIGHT... [--budget BYTES]
+// rethumb LIBRARY --size LABEL=WIDTHxHEIGHT... [--budget BYTES] [--dry-run]
 import cli
 import io
 import settings
 import system
 import ./library
+import ./preview
+import ./report { Report }
 import ./style { Style }
 
 // Remakes a photo library's thumbnails in new sizes, switching one whole album at a time.
@@ -11,6 +13,7 @@ data Options {
   library: cli.File,  // the folder that has a folder for each album
   sizes: Style,       // a size to make, such as small=160x160. Repeat it for each one
   budget: Budget?,    // the most that all thumbnails, old and new, may take at once, such as 20G
+  dry_run: Bool,      // print the plan, and change nothing
 }
 
 Options is cli.Cli {
@@ -29,19 +32,30 @@ Budget is Shown, FromText {
   }
 }
 
-fn run(options: Options) -> u8 {
-  folder = io.Folder.open_to_edit(options.library.path())
-
-  // The system releases the lock however this process ends, so a kill doesn't leave it stale.
-  _lock = folder.lock(0s) catch io.Error { reason: :busy, .. } {
-    return io.report(2, "rethumb: another run is using this library")
-  }
-
+// The system releases the lock however this process ends, so a kill doesn't leave it stale.
+fn run(options: Options) -> Report {
+  path = options.library.path()
   budget = options.budget?.bytes else system.no_limit
-  library.convert(folder, options.sizes, budget).finish()
+  if options.dry_run {
+    folder = io.Folder.open_to_read(path)
+    _lock = folder.lock(0s, shared: true)
+    preview.show(folder, options.sizes, budget)
+  } else {
+    folder = io.Folder.open_to_edit(path)
+    _lock = folder.lock(0s)
+    library.convert(folder, options.sizes, budget)
+  }
 }
 
 fn main() -> u8 {
   options = cli.read<Options>("rethumb") catch e { return cli.report(e) }
-  run(options) catch e { io.report(2, "rethumb: {e}") }
+  report = run(options) catch e {
+    if e.reason is :busy {
+      return io.report(2, "rethumb: another run is using this library")
+    }
+
+    return io.report(2, "rethumb: {e}")
+  }
+
+  report.finish()
 }

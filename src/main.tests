@@ -323,3 +323,49 @@ test "a tight budget is kept at every moment, and is still enough after a kill" 
     expect shown("small").size == 2 and shown("large").size == 6
   })
 }
+
+test "a dry run foretells the real one, and changes nothing" with scenarios {
+  with_tool(() => {
+    add_album("begun", 1)
+    stage_without_switching("begun", command)
+    write_file("lib/begun/.thumbnails.staged/wide.0.ppm", "damaged")
+    add_album("huge", 20)
+    write_file("lib/broken/originals/0.ppm", "JFIF")
+    before = files_in("lib")
+
+    expect run_command("{command} --budget 120000 --dry-run") == CommandResult {
+      exit_code: 1,
+      stdout: """
+        would keep broken: can't read 0.ppm: it isn't a binary PPM file
+        thumbnails take 107756 bytes now
+        would switch begun: it needs 4148 bytes of room, and frees 8246
+        would keep huge: it needs 170096 bytes of room, and 20490 are left
+        dry run: 1 switched, 0 up to date, 2 kept
+
+        """,
+    }
+
+    expect files_in("lib") == before
+
+    expect run_command("{command} --budget 120000") == CommandResult {
+      exit_code: 1,
+      stdout: """
+        kept broken: can't read 0.ppm: it isn't a binary PPM file
+        switched begun: 1 made, 1 reused
+        kept huge: it needs 170096 bytes of room, and 20490 are left
+        1 switched, 0 up to date, 2 kept
+
+        """,
+    }
+  })
+}
+
+test "an album that's a link is reported, and not followed" with scenarios {
+  with_tool(() => {
+    add_album("a", 1)
+    file_details.make_symlink("a", "lib/b")
+    result = run_command(command)
+    expect result.stdout.starts_with("kept b") and result.stderr == ""
+    expect result.stdout.ends_with("1 switched, 0 up to date, 1 kept\n")
+  })
+}

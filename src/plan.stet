@@ -9,7 +9,7 @@ pub data Candidate { album: Text, cost: Cost }
 pub fn Cost.need(self) -> Size { @new - @staged }
 
 // How much more room there is after the switch. It's negative if the album grows.
-fn Cost.gain(self) -> Int { @freed - @need() }
+pub fn Cost.gain(self) -> Int { @freed - @need() }
 
 spec fn room_after(switched: [Candidate], room: Int) -> Int {
   room + switched.sum(one => one.cost.freed - (one.cost.new - one.cost.staged))

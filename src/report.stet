@@ -1,8 +1,21 @@
 // Tells the operator what became of each album, as it happens.
 
-pub type Report { switched: Int = 0, up_to_date: Int = 0, kept: Int = 0, has_trouble: Bool = false }
+pub type Report {
+  is_preview: Bool,
+  switched: Int = 0,
+  up_to_date: Int = 0,
+  kept: Int = 0,
+  has_trouble: Bool = false,
+}
 
-pub fn Report.new() -> Report { Report {} }
+pub fn Report.new(is_preview: Bool = false) -> Report { Report { is_preview } }
+
+pub fn Report.add_usage(self, bytes: Int) { Console.line("thumbnails take {bytes} bytes now") }
+
+pub fn Report.add_planned(edit self, album: Str, need: Int, freed: Int) {
+  @switched += 1
+  Console.line("would switch {album}: it needs {need} bytes of room, and frees {freed}")
+}
 
 pub fn Report.add_switched(edit self, album: Str, made: Int, reused: Int) {
   @switched += 1
@@ -14,7 +27,7 @@ pub fn Report.add_up_to_date(edit self) { @up_to_date += 1 }
 pub fn Report.add_kept(edit self, album: Str, reason: LogLine) {
   @kept += 1
   @has_trouble = true
-  Console.line("kept {album}: {reason}")
+  Console.line(if @is_preview { "would keep {album}: {reason}" } else { "kept {album}: {reason}" })
 }
 
 pub fn Report.add_no_room(edit self, album: Str, need: Int, room: Int) {
@@ -35,6 +48,7 @@ pub fn Report.add_not_cleared(edit self, album: Str, reason: LogLine) {
 
 // Prints the totals, and returns the exit code.
 pub fn Report.finish(self) -> u8 {
-  Console.line("{@switched} switched, {@up_to_date} up to date, {@kept} kept")
+  totals: LogLine = "{@switched} switched, {@up_to_date} up to date, {@kept} kept"
+  Console.line(if @is_preview { "dry run: {totals}" } else { totals })
   if @has_trouble { 1 } else { 0 }
 }

@@ -35,7 +35,7 @@ fn free_bytes(folder: io.Folder) -> Int? {
 }
 
 // What each album's thumbnails took when they were last measured.
-pub type Ledger { budget: Size, albums: Map<Text, Size> = Map(), used: Int = 0 }
+pub type Ledger { budget: Size, albums: Map<Text, Size> = Map(), pub readonly used: Int = 0 }
   claim @used == @albums.values().sum()
 
 pub fn Ledger.new(budget: Size) -> Ledger { Ledger { budget } }

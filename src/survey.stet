@@ -1,0 +1,35 @@
+// Finds out what each album in a library needs, and changes nothing.
+import io
+import ./album
+import ./plan { Cost }
+import ./space { Usage }
+import ./style { Format }
+
+pub type Finding = up_to_date | waiting(cost: Cost, reusable: Set<Text>) | unreadable(LogLine)
+
+// `usage` is none if the album's thumbnails couldn't even be measured.
+pub data Survey { album: Text, usage: Usage?, finding: Finding }
+
+pub fn all_albums(library: io.Folder, formats: [Format]) -> List<Survey> {
+  // A link is included so that it gets reported, though it's never followed.
+  library.list()
+    .filter(entry => entry.stat.kind is :folder | :link and not entry.name.starts_with("."))
+    .map(entry => one_album(library, entry.name, formats))
+}
+
+fn one_album(library: io.Folder, name: Str, formats: [Format]) -> Survey {
+  var measured: Usage? = none
+  finding: Finding = {
+    folder = library.subfolder(name)
+    usage = space.measure(folder)
+    measured = usage
+    match album.job_for(folder, formats) {
+      some(job) => :waiting(job.cost(usage), job.reusable)
+      none => :up_to_date
+    }
+  } catch e {
+    :unreadable("{e}")
+  }
+
+  Survey { album: name, usage: measured, finding }
+}
