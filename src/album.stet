@@ -74,6 +74,9 @@ pub fn Job.cost(self, usage: Usage) -> Cost {
 // Expects only the reusable thumbnails to be staged. If this fails, the album still shows its old
 // ones. Either way, the staging folder is left for the caller to clear.
 pub fn Job.convert(self, album: io.Folder, formats: [Format]) {
+  claim before staging.switch(_) { Picture.make never failed and staging.add never failed }
+  claim if fails { staging.switch never returned _ }
+
   staging.prepare(album)
   _ = cores.map(@pictures, picture => {
     recipes = @missing_of(picture)

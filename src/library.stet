@@ -92,6 +92,12 @@ fn Run.take_turn(edit self, name: Str) -> Turn {
 
 // The album is surveyed again, since hours may have passed since the plan was made.
 fn Run.try_to_switch(edit self, name: Str) -> Turn {
+  claim before album.Job.convert(_, _, _) {
+    last album.Job.cost returned needed
+      and last Ledger.room returned room
+      and needed.new - needed.staged <= room
+  }
+
   folder = @library.subfolder(name)
   job = album.job_for(folder, @formats) else {
     @report.add_up_to_date()

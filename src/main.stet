@@ -6,12 +6,24 @@ import system
 import ./library
 import ./preview
 import ./report { Report }
+import ./staging
 import ./style { Style }
+
+// Only src/staging.stet changes the disk.
+claim never uses files except [
+  files.read,
+  io.Folder.open_to_edit,
+  io.Folder.lock,
+  staging.prepare,
+  staging.add,
+  staging.switch,
+  staging.clear,
+]
 
 // Remakes a photo library's thumbnails in new sizes, switching one whole album at a time.
 data Options {
   library: cli.File,  // the folder that has a folder for each album
-  sizes: Style,       // a size to make, such as small=160x160. Repeat it for each one
+  sizes: Style,       // a size to make, such as small=160x160
   budget: Budget?,    // the most that all thumbnails, old and new, may take at once, such as 20G
   dry_run: Bool,      // print the plan, and change nothing
 }

@@ -37,6 +37,11 @@ pub fn read_all(album: io.Folder, formats: [Format]) -> List<Picture> {
 }
 
 fn read_one(album: io.Folder, name: Str, chosen: Point?, formats: [Format]) -> Picture {
+  claim if succeeds { result.recipes.size == formats.size }
+  claim if succeeds and chosen is some(wanted) {
+    every recipe in result.recipes { geometry.shows(recipe.crop, wanted) }
+  }
+
   file = album.open("{originals}/{name}")
   stat = file.stat()
   size = file.size()
