@@ -22,3 +22,25 @@ SPEC.md is a short brief. These are the readings that were chosen, for the owner
 6. After a kill, a finished thumbnail is reused if its source and crop are unchanged, and never
    otherwise.
 7. Space that one album frees is used to make room for another.
+
+## Other rules
+- Without `--budget`, only the disk's free space limits the run. K, M and G are powers of 1,024.
+- A file counts as its size rounded up to 4 KiB, plus a little for its name, and a folder as 4 KiB.
+- A library that's already over its budget switches nothing, since staging would take it further.
+- An album whose thumbnails can't be listed is kept, and isn't counted toward the budget.
+- The plan assumes that the library is on one disk. Each album's own disk is checked at its turn.
+- Every folder in the library is an album, and one without `originals/` is reported as kept.
+- Albums and originals whose names begin with a dot are ignored. Anything else in `originals/` has
+  to be a picture. No link inside the library is followed, so such an album or picture is unreadable.
+- An album with no pictures gets an empty `thumbnails/`.
+- An album is staged whole even if just one picture has changed since it was last switched.
+- An album whose pictures or focal points change while it's being staged is kept until the next run.
+- What was staged for an album that ends up kept is removed. So is all that a killed run staged, if
+  more albums can switch without it.
+- A new `thumbnails/` has the old one's permissions, and a thumbnail has those of the old one with
+  its name. If there's none, the umask decides.
+- A thumbnail is always exactly the size that was asked for, so a small picture is enlarged. Its
+  pixels are averages of the stored values, with no gamma correction.
+- A picture's sides are at most 16,777,216 and a thumbnail's at most 10,000. A PPM header has to end
+  within 4,096 bytes, and nothing may follow the pixels.
+- A label has only ASCII letters, digits, `-` and `_`.
