@@ -46,6 +46,10 @@ Budget is Shown, FromText {
 
 // The system releases the lock however this process ends, so a kill doesn't leave it stale.
 fn run(options: Options) -> Report {
+  claim if options.dry_run {
+    library.convert never called and io.Folder.open_to_edit never called
+  }
+
   path = options.library.path()
   budget = options.budget?.bytes else system.no_limit
   if options.dry_run {
