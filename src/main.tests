@@ -276,6 +276,64 @@ test "space that a failed album was to free isn't spent" with scenarios {
   })
 }
 
+test "the thumbnails of an album that's kept still count toward the budget" with scenarios {
+  with_tool(() => {
+    add_shrinking_albums()
+    match each(0..3) {
+      0 => write_file("lib/large/originals/1.ppm", "JFIF")
+      1 => write_file("lib/large/focus.txt", "8 0 1.ppm")
+      else => io.remove_tree("lib/large/originals")
+    }
+
+    before = files_in("lib")
+    expect run_command("{command} --budget {106_712 + 12_394 - 1}{each("", " --dry-run")}").stdout
+      .contains("small: it needs 12394 bytes of room, and 12393 are left\n")
+    expect files_in("lib") == before
+    expect run_command("{command} --budget {106_712 + 12_394}").stdout.contains("switched small")
+  })
+}
+
+test "the thumbnails of an album that's up to date count toward the budget" with scenarios {
+  with_tool(() => {
+    add_album("done", 1)
+    expect run_command(command).exit_code == 0
+    add_shrinking_albums()
+    expect run_command("{command} --budget {12_394 + 106_712 + 12_394 - 1}").stdout
+      .ends_with("and 12393 are left\n0 switched, 1 up to date, 2 kept\n")
+  })
+}
+
+test "old thumbnails that couldn't be removed count beside the new ones" with scenarios {
+  with_tool(() => {
+    add_shrinking_albums()
+    io.rename("lib/small/thumbnails/small.0.ppm", "lib/small/thumbnails/stuck.0.ppm")
+    main_host().edit_disk(disk => { disk.denied = ["lib/small/.thumbnails.staged/stuck.0.ppm"] })
+    before = shown("large")
+
+    result = run_command("{command} --budget {106_712 + 12_394 + 28_990 - 1}")
+    expect result.stdout
+      == "switched small: 2 made, 0 reused\n"
+        + "kept large: it needs 28990 bytes of room, and 28989 are left\n"
+        + "1 switched, 0 up to date, 1 kept\n"
+    expect result.stderr.starts_with("rethumb: couldn't clean up in small: ")
+    expect shown("large") == before
+  })
+}
+
+test "a clean-up that fails exits with 1, and the next run finishes it" with scenarios {
+  with_tool(() => {
+    add_album("a", 1)
+    write_file("lib/a/thumbnails/stuck", "old")
+    main_host().edit_disk(disk => { disk.denied = ["lib/a/.thumbnails.staged/stuck"] })
+    result = run_command(command)
+    expect result.stdout.ends_with("1 switched, 0 up to date, 0 kept\n") and result.exit_code == 1
+
+    main_host().edit_disk(disk => { disk.denied = [] })
+    expect run_command(command) == CommandResult { stdout: "0 switched, 1 up to date, 0 kept\n" }
+    expect not has_staging("a")
+  })
+}
+
 test "room that a failed album was to take goes to another" with scenarios {
   with_tool(() => {
     add_album("a", 1)

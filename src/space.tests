@@ -1,0 +1,30 @@
+import system { FakeDisk }
+
+with Fs, Disk, FileInfo, FileControl = FakeDisk.new()
+
+fn measure_trip() -> Usage { measure(io.Folder.open_to_read("trip")) }
+
+test "a file counts as whole blocks and its name, and only thumbnails count" {
+  (size, blocks) = each((0, 0), (1, 1), (4096, 1), (4097, 2))
+  Fs.files["trip/originals/a.ppm"] = List.filled(9000, u8(0))
+  expect measure_trip() == Usage {}
+
+  Fs.files["trip/thumbnails/abcd"] = List.filled(size, u8(0))
+  expect measure_trip() == Usage { shown: 4096 + blocks * 4096 + 40 }
+}
+
+test "subfolders count with all that's in them, even if they're hidden" {
+  folder = each("thumbnails", ".thumbnails.staged")
+  Fs.files["trip/{folder}/a/.b/.c"] = List.filled(10 * 4096, u8(0))
+
+  // There are three folders, and the names are a, a/.b and a/.b/.c.
+  bytes = 3 * 4096 + 10 * 4096 + 34 + 40 + 46
+  expect measure_trip()
+    == if folder == "thumbnails" { Usage { shown: bytes } } else { Usage { staged: bytes } }
+}
+
+test "a subfolder that can't be listed isn't taken to be empty" {
+  Fs.files["trip/thumbnails/a/b"] = []
+  Fs.denied = [each("trip/thumbnails", "trip/thumbnails/a", "trip/thumbnails/a/b")]
+  expect measure_trip() fails io.Error { reason: :denied, .. }
+}
