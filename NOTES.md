@@ -6,6 +6,9 @@ SPEC.md is a short brief. These are the readings that were chosen, for the owner
 - **What does the space budget measure?** It caps all the library's thumbnails together, shown and
   staged. It isn't "this much more than now", since each restart would then get a new allowance and
   forget the space that the killed run had freed.
+- **What if an album's thumbnails can't be measured?** They could be taking all of the budget, so
+  with `--budget` every album is kept until they can be. That goes for any folder in the library
+  that can't be opened, such as `lost+found`. Without `--budget`, only that album is kept.
 - **Which albums win when not all fit?** As many albums as possible are switched, so several small
   ones are preferred to one large one.
 - **What if a creator chose no focal point?** The picture's middle is used. But a focal point that
@@ -27,7 +30,7 @@ SPEC.md is a short brief. These are the readings that were chosen, for the owner
 - Without `--budget`, only the disk's free space limits the run. K, M and G are powers of 1,024.
 - A file counts as its size rounded up to 4 KiB, plus a little for its name, and a folder as 4 KiB.
 - A library that's already over its budget switches nothing, since staging would take it further.
-- An album whose thumbnails can't be listed is kept, and isn't counted toward the budget.
+- What a link leads to isn't counted toward the budget.
 - The plan assumes that the library is on one disk. Each album's own disk is checked at its turn.
 - Every folder in the library is an album, and one without `originals/` is reported as kept.
 - Albums and originals whose names begin with a dot are ignored. Anything else in `originals/` has

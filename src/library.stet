@@ -13,29 +13,17 @@ type Run { library: read io.Folder, formats: [Format], ledger: Ledger, report: R
 // How an album's turn ended. One that's `postponed` didn't fit after all, and is planned again.
 type Turn = settled | postponed(Cost)
 
-pub fn convert(library: io.Folder, formats: [Format], budget: Size) -> Report {
+pub fn convert(library: io.Folder, formats: [Format], budget: Size?) -> Report {
   var run = Run { library, formats, ledger: Ledger(budget), report: Report() }
   var waiting = run.sort_out(survey.all_albums(library, formats))
-  discarded = plan.to_discard(waiting, run.ledger.room(library))
-  for edit one in waiting {
-    if discarded.has(one.album) {
-      run.clear(one.album)
-      one = one.afresh()
-    }
-  }
-
-  // An album that fails upsets the plan, so the rest are planned again until that stops helping.
-  loop {
-    count = waiting.size
-    waiting = run.follow_plan(waiting)
-    if waiting.size == count { break }
-  }
+  is_room_known = run.ledger.is_room_known()
+  if is_room_known { waiting = run.switch_all_that_fit(waiting) }
 
   for one in waiting {
     if one.cost.staged > 0 { run.clear(one.album) }
   }
 
-  room = run.ledger.room(library)
+  room: Int? = if is_room_known { run.ledger.room(library) } else { none }
   for one in waiting { run.report.add_no_room(one.album, one.cost.new, room) }
   run.report
 }
@@ -46,8 +34,8 @@ fn Run.sort_out(edit self, surveys: [Survey]) -> List<Candidate> {
   var waiting = List<Candidate>()
   for found in surveys {
     name = found.album
-    if found.usage is some(usage) { @ledger.record(name, usage) }
-    has_leftovers = (found.usage?.staged else 0) > 0
+    @ledger.record(name, found.usage)
+    may_have_leftovers = found.usage?.staged != 0
     match found.finding {
       :up_to_date => {
         @report.add_up_to_date()
@@ -55,16 +43,34 @@ fn Run.sort_out(edit self, surveys: [Survey]) -> List<Candidate> {
       }
       :unreadable(reason) => {
         @report.add_kept(name, reason)
-        if has_leftovers { @clear(name) }
+        if may_have_leftovers { @clear(name) }
       }
       :waiting(cost, reusable) => {
         waiting.push(Candidate { album: name, cost })
-        if has_leftovers { @clear(name, reusable) }
+        if may_have_leftovers { @clear(name, reusable) }
       }
     }
   }
 
   waiting
+}
+
+// Returns the albums that there was no room for.
+fn Run.switch_all_that_fit(edit self, take waiting: List<Candidate>) -> List<Candidate> {
+  discarded = plan.to_discard(waiting, @ledger.room(@library))
+  for edit one in waiting {
+    if discarded.has(one.album) {
+      @clear(one.album)
+      one = one.afresh()
+    }
+  }
+
+  // An album that fails upsets the plan, so the rest are planned again until that stops helping.
+  loop {
+    count = waiting.size
+    waiting = @follow_plan(waiting)
+    if waiting.size == count { return waiting }
+  }
 }
 
 // Returns the albums that are still waiting.

@@ -2,7 +2,6 @@
 import cli
 import io
 import settings
-import system
 import ./library
 import ./preview
 import ./report { Report }
@@ -51,7 +50,7 @@ fn run(options: Options) -> Report {
   }
 
   path = options.library.path()
-  budget = options.budget?.bytes else system.no_limit
+  budget = options.budget?.bytes
   if options.dry_run {
     folder = io.Folder.open_to_read(path)
     _lock = folder.lock(0s, shared: true)

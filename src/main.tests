@@ -3,7 +3,8 @@ import file_details
 import io
 import sim
 import server/scenarios {
-  CommandResult, check_concurrent, kill, main_host, power_loss, run_command, write_file,
+  CommandResult, check_concurrent, kill, main_host, power_loss, remove_file, run_command,
+  write_file,
 }
 import ./machine { add_album, files_in, has_staging, shown, stage_without_switching }
 import ./samples { gradient }
@@ -188,32 +189,66 @@ test "after a kill at any point, all that was finished is reused" with scenarios
   })
 }
 
-// Does what the service does for a new picture, if the last thumbnail is being staged just now.
-fn upload_during_staging() -> Bool {
-  if not files_in("lib/a/.thumbnails.staged").has(".wide.0.ppm") { return false }
-  write_file("lib/a/originals/new.ppm", gradient(8, 4))
-  write_file("lib/a/thumbnails/small.new.ppm", "old")
-  true
+// Converts an album, a, with one picture, and calls `meddle` as its last thumbnail is being staged.
+fn run_with_meddling(meddle: concurrent fn()) -> CommandResult {
+  for operation in 1..1000 {
+    io.remove_tree("lib")
+    add_album("a", 1)
+    write_file("lib/a/focus.txt", "0 0 0.ppm")
+    (result, meddled) = sim.pause_at_file_operation(
+      operation,
+      1m,
+      () => run_command(command),
+      _ => {
+        is_due = files_in("lib/a/.thumbnails.staged").has(".wide.0.ppm")
+        if is_due { meddle() }
+        is_due
+      },
+    )
+
+    expect meddled is not none
+    if meddled == true { return result }
+  }
+
+  panic("the last thumbnail was never staged")
 }
 
 test "a picture that arrives during staging doesn't lose its thumbnail" with scenarios {
   with_tool(() => {
-    for operation in 1..1000 {
-      io.remove_tree("lib")
-      add_album("a", 1)
-      (result, uploaded) = sim.pause_at_file_operation(
-        operation,
-        1m,
-        () => run_command(command),
-        _ => upload_during_staging(),
-      )
-      expect uploaded is not none
-      if uploaded == false { continue }
+    result = run_with_meddling(() => {
+      write_file("lib/a/originals/new.ppm", gradient(8, 4))
+      write_file("lib/a/thumbnails/small.new.ppm", "old")
+    })
 
-      expect result.stdout.starts_with("kept a: it changed while it was being converted")
-      expect shown("a").keys().sorted() == ["small.0.ppm", "small.new.ppm"]
-      break
-    }
+    expect result.stdout.starts_with("kept a: it changed while it was being converted")
+    expect shown("a").keys().sorted() == ["small.0.ppm", "small.new.ppm"]
+  })
+}
+
+type Meddling = move_focus | drop_focus | replace_picture | rename_picture | drop_picture
+
+test "thumbnails that go stale during staging aren't shown" with scenarios {
+  set_time_limit(120s)
+  with_tool(() => {
+    meddling = each(Meddling.all)
+    result = run_with_meddling(() => match meddling {
+      :move_focus => write_file("lib/a/focus.txt", "7 3 0.ppm")
+      :drop_focus => remove_file("lib/a/focus.txt")
+      :replace_picture => write_file("lib/a/originals/0.ppm", gradient(8, 4, 99))
+      :rename_picture => {
+        remove_file("lib/a/originals/0.ppm")
+        write_file("lib/a/originals/1.ppm", gradient(8, 4))
+        write_file("lib/a/focus.txt", "0 0 1.ppm")
+      }
+      :drop_picture => {
+        remove_file("lib/a/originals/0.ppm")
+        remove_file("lib/a/focus.txt")
+      }
+    })
+
+    expect result.stdout.starts_with("kept a: it changed while it was being converted")
+    expect shown("a") == Map.of_pairs([("small.0.ppm", copy "ooo".bytes)]) and not has_staging("a")
+    expect run_command(command).stdout.starts_with("switched a")
   })
 }
 
@@ -334,6 +369,44 @@ test "a clean-up that fails exits with 1, and the next run finishes it" with sce
   })
 }
 
+test "an album that can't be measured leaves no room in a budget" with scenarios {
+  with_tool(() => {
+    add_shrinking_albums()
+    denied = each("", "thumbnails", "thumbnails/small.0.ppm", ".thumbnails.staged/stuck")
+    if denied.ends_with("stuck") { write_file("lib/large/{denied}", "old") }
+    before = files_in("lib")
+    if denied.is_empty() {
+      file_details.chmod("lib/large", 0)
+    } else {
+      main_host().edit_disk(disk => { disk.denied = ["lib/large/{denied}"] })
+    }
+
+    reason = "small: it needs 12394 bytes of room, and an album that couldn't be measured may be "
+      + "taking the rest of the budget\n"
+    expect run_command("{command} --budget 110000 --dry-run").stdout
+      .ends_with("would keep {reason}dry run: 0 switched, 0 up to date, 2 kept\n")
+    result = run_command("{command} --budget 110000")
+    expect result.stdout.starts_with("kept large: ") and result.exit_code == 1
+    expect result.stdout.ends_with("denied\nkept {reason}0 switched, 0 up to date, 2 kept\n")
+    expect files_in("lib") == before
+
+    // With no budget, the disk's free space already allows for it.
+    expect run_command(command).stdout.ends_with("1 switched, 0 up to date, 1 kept\n")
+  })
+}
+
+test "what was staged for an album that can no longer be read is removed" with scenarios {
+  with_tool(() => {
+    add_album("a", 1)
+    before = files_in("lib")
+    stage_without_switching("a", command)
+    denied = each("originals/0.ppm", "focus.txt", "thumbnails")
+    main_host().edit_disk(disk => { disk.denied = ["lib/a/{denied}"] })
+    expect run_command(command).stdout.starts_with("kept a: ")
+    expect files_in("lib") == before and not has_staging("a")
+  })
+}
+
 test "room that a failed album was to take goes to another" with scenarios {
   with_tool(() => {
     add_album("a", 1)
@@ -422,7 +495,7 @@ test "an album that's a link is reported, and not followed" with scenarios {
   with_tool(() => {
     add_album("a", 1)
     file_details.make_symlink("a", "lib/b")
-    result = run_command(command)
+    result = run_command("{command}{each("", " --budget 1M")}")
     expect result.stdout.starts_with("kept b") and result.stderr == ""
     expect result.stdout.ends_with("1 switched, 0 up to date, 1 kept\n")
   })

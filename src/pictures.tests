@@ -41,6 +41,9 @@ test "one bad picture or focal point fails the album" {
 test "a picture that's replaced after its header was read isn't used" {
   Fs.files["trip/originals/a.ppm"] = gradient(4, 2)
   picture = read_album()[0]
-  io.save("trip/originals/a.ppm", each(gradient(2, 4), gradient(1, 1), gradient(9, 9)))
+  io.save(
+    "trip/originals/a.ppm",
+    each(gradient(4, 2, 99), gradient(2, 4), gradient(1, 1), gradient(9, 9)),
+  )
   expect picture.make(open_album(), picture.recipes) fails io.Error { reason: :changed, .. }
 }

@@ -6,17 +6,14 @@ import ./space { Ledger }
 import ./style { Format }
 import ./survey
 
-pub fn show(library: io.Folder, formats: [Format], budget: Size) -> Report {
+pub fn show(library: io.Folder, formats: [Format], budget: Size?) -> Report {
   claim never uses files except [files.read]
 
   var ledger = Ledger(budget), report = Report(is_preview: true)
   var waiting = List<Candidate>(), leftovers = 0
   for found in survey.all_albums(library, formats) {
-    if found.usage is some(usage) {
-      ledger.record(found.album, usage)
-      leftovers += usage.staged
-    }
-
+    ledger.record(found.album, found.usage)
+    if found.usage is some(usage) { leftovers += usage.staged }
     match found.finding {
       :up_to_date => report.add_up_to_date()
       :unreadable(reason) => report.add_kept(found.album, reason)
@@ -25,6 +22,10 @@ pub fn show(library: io.Folder, formats: [Format], budget: Size) -> Report {
   }
 
   report.add_usage(ledger.used)
+  if not ledger.is_room_known() {
+    for one in waiting { report.add_no_room(one.album, one.cost.new, none) }
+    return report
+  }
 
   // A real run removes all that earlier ones left, except for what it will reuse.
   empty_room = ledger.room(library) + leftovers

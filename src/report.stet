@@ -30,15 +30,15 @@ pub fn Report.add_kept(edit self, album: Str, reason: LogLine) {
   Console.line(if @is_preview { "would keep {album}: {reason}" } else { "kept {album}: {reason}" })
 }
 
-pub fn Report.add_no_room(edit self, album: Str, need: Int, room: Int) {
-  @add_kept(
-    album,
-    if room >= 0 {
-      "it needs {need} bytes of room, and {room} are left"
-    } else {
-      "it needs {need} bytes of room, and the library is {-room} over its budget"
-    },
-  )
+// `room` is none if it isn't known.
+pub fn Report.add_no_room(edit self, album: Str, need: Int, room: Int?) {
+  shortage: LogLine = match room {
+    some(left) if left >= 0 => "{left} are left"
+    some(left) => "the library is {-left} over its budget"
+    none => "an album that couldn't be measured may be taking the rest of the budget"
+  }
+
+  @add_kept(album, "it needs {need} bytes of room, and {shortage}")
 }
 
 pub fn Report.add_not_cleared(edit self, album: Str, reason: LogLine) {

@@ -1,6 +1,7 @@
 // Counts the disk space that thumbnails take. Files that exist and files that are planned are
 // counted in the same way, so a plan's numbers come true.
 import io
+import system
 import ./staging
 import ./thumbnail { Recipe }
 
@@ -35,22 +36,39 @@ fn free_bytes(folder: io.Folder) -> Int? {
 }
 
 // What each album's thumbnails took when they were last measured.
-pub type Ledger { budget: Size, albums: Map<Text, Size> = Map(), pub readonly used: Int = 0 }
+pub type Ledger {
+  budget: Size?,
+  albums: Map<Text, Size> = Map(),
+  unmeasured: Set<Text> = Set(),
+  pub readonly used: Int = 0,
+}
   claim @used == @albums.values().sum()
 
-pub fn Ledger.new(budget: Size) -> Ledger { Ledger { budget } }
+pub fn Ledger.new(budget: Size?) -> Ledger { Ledger { budget } }
 
-pub fn Ledger.record(edit self, album: Str, usage: Usage) {
-  bytes = usage.shown + usage.staged
-  @used += bytes - (@albums.get(album) else 0)
-  @albums[album] = bytes
+// `usage` is none if the album's thumbnails couldn't be measured.
+pub fn Ledger.record(edit self, album: Str, usage: Usage?) {
+  if usage is some(measured) {
+    bytes = measured.shown + measured.staged
+    @used += bytes - (@albums.get(album) else 0)
+    @albums[album] = bytes
+    @unmeasured.swap_remove(album)
+  } else {
+    @unmeasured.add(album)
+  }
 }
+
+// An album that wasn't measured could be taking all that's left of the budget.
+pub fn Ledger.is_room_known(self) -> Bool { @budget is none or @unmeasured.is_empty() }
 
 // Returns how much more may be written in this folder, which is negative if the library is over
 // its budget. The disk is asked each time, since other programs use it too.
 pub fn Ledger.room(self, folder: io.Folder) -> Int {
-  claim if succeeds { result + @albums.values().sum() <= @budget }
+  claim if succeeds and @budget is some(budget) {
+    result + @albums.values().sum() <= budget and (@unmeasured.is_empty() or result <= 0)
+  }
 
-  unspent = @budget - @used
+  unspent = (@budget else system.no_limit) - @used
+  if not @is_room_known() { return min(unspent, 0) }
   if free_bytes(folder) is some(free) { min(unspent, free) } else { unspent }
 }

@@ -20,7 +20,12 @@ pub fn all_albums(library: io.Folder, formats: [Format]) -> List<Survey> {
 fn one_album(library: io.Folder, name: Str, formats: [Format]) -> Survey {
   var measured: Usage? = none
   finding: Finding = {
-    folder = library.subfolder(name)
+    folder = library.subfolder(name) catch e {
+      // A link, or an album that has just been removed, has no thumbnails in the library.
+      if e.reason is :link | :missing { measured = Usage {} }
+      fail e
+    }
+
     usage = space.measure(folder)
     measured = usage
     match album.job_for(folder, formats) {
