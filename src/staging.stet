@@ -8,15 +8,34 @@ pub const shown = "thumbnails"
 // This holds the new thumbnails before a switch, and the old ones after it.
 pub const staged = ".thumbnails.staged"
 
+// The staging folder, or one name that's directly in it. So the path can't climb back out.
 spec fn is_staged(path: Str) -> Bool {
-  path == ".thumbnails.staged" or path.starts_with(".thumbnails.staged/")
+  path == ".thumbnails.staged"
+    or (path.bytes.strip_prefix(".thumbnails.staged/") is some(name)
+      and not name.has('/')
+      and name != "".bytes
+      and name != ".".bytes
+      and name != "..".bytes)
+}
+
+// Every name comes from a folder's listing, with at most a dot and a label before it.
+fn staged_path(name: Str) -> Text {
+  require not name.has('/') and name is not "" | "." | ".."
+  claim is_staged(result)
+
+  "{staged}/{name}"
 }
 
 // Makes the staging folder, if there's none. It has the shown one's permissions before anything is
 // added, so a private album stays private.
 pub fn prepare(album: io.Folder) {
   claim never uses files except [files.read, io.Folder.make_folders, file_details.copy_permissions]
-  claim before io.Folder.make_folders(_, path) { is_staged(path) }
+  claim before io.Folder.make_folders(folder, path) { identical(folder, album) and is_staged(path) }
+  claim before file_details.copy_permissions<io.Folder, io.Folder>(_, to) {
+    any io.Folder.subfolder(folder, path) returned opened {
+      identical(folder, album) and is_staged(path) and identical(opened, to)
+    }
+  }
 
   album.make_folders(staged)
   if album.exists(shown) {
@@ -35,31 +54,44 @@ pub fn add(album: io.Folder, name: Str, contents: [u8]) {
     io.File.close,
     io.Folder.rename,
   ]
-  claim before io.Folder.create_new(_, path) { is_staged(path) }
-  claim before io.Folder.rename(_, from, to) {
-    is_staged(from) and is_staged(to) and io.File.sync returned _
+  claim before io.Folder.create_new(folder, path) { identical(folder, album) and is_staged(path) }
+  claim before io.Folder.rename(folder, from, to, _, into) {
+    identical(folder, album) and into is none and is_staged(from) and is_staged(to)
   }
 
-  draft = "{staged}/.{name}"
+  claim before io.File.add(_, bytes) { bytes == contents and io.File.sync never called }
+  claim before io.Folder.rename(_) { io.File.add returned _ and io.File.sync returned _ }
+  claim if succeeds { io.Folder.rename(to: ".thumbnails.staged/{name}") returned _ }
+
+  draft = staged_path(".{name}")
   predecessor = "{shown}/{name}"
   has_predecessor = album.stat(predecessor)?.kind == :file
   file = album.create_new(draft, replacing: if has_predecessor { predecessor } else { none })
   file.add(contents)
   file.sync()
   file.close()
-  album.rename(draft, "{staged}/{name}", durable: false)
+  album.rename(draft, staged_path(name), durable: false)
 }
 
 // Shows the staged thumbnails. The `clear` that follows makes that durable.
 pub fn switch(album: io.Folder) {
   claim never uses files except [files.read, io.Folder.sync, io.Folder.rename, io.Folder.swap]
-  claim before io.Folder.rename(_, from, to) {
-    is_staged(from) and to == "thumbnails" and io.Folder.sync(path: from) returned _
+  claim before io.Folder.rename(folder, from, to, _, into) {
+    identical(folder, album)
+      and into is none
+      and from == ".thumbnails.staged"
+      and to == "thumbnails"
+      and io.Folder.sync(path: from) returned _
   }
 
-  claim before io.Folder.swap(_, from, to) {
-    is_staged(from) and to == "thumbnails" and io.Folder.sync(path: from) returned _
+  claim before io.Folder.swap(folder, from, to) {
+    identical(folder, album)
+      and from == ".thumbnails.staged"
+      and to == "thumbnails"
+      and io.Folder.sync(path: from) returned _
   }
+
+  claim succeeds == (io.Folder.rename returned _ or io.Folder.swap returned true)
 
   album.sync(staged)
   if not album.exists(shown) { return album.rename(staged, shown, durable: false) }
@@ -72,14 +104,14 @@ pub fn switch(album: io.Folder) {
 // first, even an earlier run's, or a power cut could bring back an old folder that's half empty.
 pub fn clear(album: io.Folder, keep: Set<Text> = Set()) {
   claim never uses files except [files.read, io.Folder.sync, io.Folder.remove_tree]
-  claim before io.Folder.remove_tree(_, path) {
-    is_staged(path) and io.Folder.sync(path: "") returned _
+  claim before io.Folder.remove_tree(folder, path) {
+    identical(folder, album) and is_staged(path) and io.Folder.sync(path: "") returned _
   }
 
   album.sync()
   if keep.is_empty() { return album.remove_tree(staged) }
   for name in album.list_names(staged) {
-    if not keep.has(name) { album.remove_tree("{staged}/{name}", durable: false) }
+    if not keep.has(name) { album.remove_tree(staged_path(name), durable: false) }
   }
 
   album.sync(staged)
