@@ -75,15 +75,43 @@ pub fn Job.cost(self, usage: Usage) -> Cost {
 // ones. Either way, the staging folder is left for the caller to clear.
 pub fn Job.convert(self, album: io.Folder, formats: [Format]) {
   claim before staging.switch(_) { Picture.make never failed and staging.add never failed }
-  claim if fails { staging.switch never returned _ }
+  claim succeeds == (staging.switch returned _)
+
+  // Each picture that the album has now got a thumbnail in each size.
+  claim before staging.switch(_) {
+    last pictures.read_all(_, sizes) returned current
+      and sizes == formats
+      and current == @pictures
+      and every picture in current { pictures.has_every_size(picture, formats) }
+  }
+
+  // That last look comes after all the staging, which may take hours.
+  claim before pictures.read_all(_) {
+    every picture in @pictures { Job.stage(picture: picture) returned _ }
+  }
 
   staging.prepare(album)
-  _ = cores.map(@pictures, picture => {
-    recipes = @missing_of(picture)
-    if recipes.is_empty() { return }
-    for i, file in picture.make(album, recipes) { staging.add(album, recipes[i].name, file) }
-  })
-
+  _ = cores.map(@pictures, picture => @stage(album, picture))
   if pictures.read_all(album, formats) != @pictures { fail Changed {} }
   staging.switch(album)
+}
+
+fn Job.stage(self, album: io.Folder, picture: Picture) {
+  claim if succeeds {
+    every recipe in picture.recipes {
+      @reusable.has(recipe.name) or staging.add(name: recipe.name) returned _
+    }
+  }
+
+  claim before staging.add(_, name, contents) {
+    last Picture.make(source, _, made) returned files
+      and source == picture
+      and any i, recipe in made {
+        picture.recipes.has(recipe) and recipe.name == name and files.get(i) == contents
+      }
+  }
+
+  recipes = @missing_of(picture)
+  if recipes.is_empty() { return }
+  for i, file in picture.make(album, recipes) { staging.add(album, recipes[i].name, file) }
 }

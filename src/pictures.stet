@@ -27,8 +27,31 @@ pub BadPicture is Shown {
   }
 }
 
+pub spec fn has_every_size(picture: Picture, formats: [Format]) -> Bool {
+  opaque
+  picture.recipes.size == formats.size
+    and every i, format in formats { thumbnail.is_for(picture.recipes[i], picture.name, format) }
+}
+
 // Returns all of an album's pictures, or fails. It reads only their headers.
 pub fn read_all(album: io.Folder, formats: [Format]) -> List<Picture> {
+  claim if succeeds {
+    every picture in result { has_every_size(picture, formats) }
+  }
+
+  claim if succeeds {
+    last io.Folder.list_names(path: "originals") returned listed
+      and result.map(picture => picture.name) == listed.filter(name => not name.starts_with("."))
+  }
+
+  claim if succeeds {
+    last focus.parse returned chosen and every picture in result {
+      if chosen.get(picture.name) is some(point) {
+        every recipe in picture.recipes { geometry.shows(recipe.crop, point) }
+      }
+    }
+  }
+
   // A hidden file is an upload that isn't finished, or something like .DS_Store.
   names = album.list_names(originals).filter(name => not name.starts_with("."))
   focus_text = album.read_text(focus.file_name) catch io.Error { reason: :missing, .. } { "" }
@@ -37,7 +60,7 @@ pub fn read_all(album: io.Folder, formats: [Format]) -> List<Picture> {
 }
 
 fn read_one(album: io.Folder, name: Str, chosen: Point?, formats: [Format]) -> Picture {
-  claim if succeeds { result.recipes.size == formats.size }
+  claim if succeeds { result.name == name and has_every_size(result, formats) }
   claim if succeeds and chosen is some(wanted) {
     every recipe in result.recipes { geometry.shows(recipe.crop, wanted) }
   }
@@ -57,6 +80,10 @@ fn read_one(album: io.Folder, name: Str, chosen: Point?, formats: [Format]) -> P
 
 // Returns the file for each of these recipes, and reads the original just once.
 pub fn Picture.make(self, album: io.Folder, recipes: [Recipe]) -> List<List<u8>> {
+  claim if succeeds {
+    result.size == recipes.size and every i, file in result { file.size == recipes[i].file_size() }
+  }
+
   var scalers = recipes.map(recipe => Scaler(recipe.crop, recipe.extent))
   source = @each_row(album, (y, row) => for edit scaler in scalers { scaler.add_row(y, row) })
   List.filled_by(recipes.size, i => recipes[i].encode(source, scalers[i].pixels))

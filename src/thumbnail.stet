@@ -19,10 +19,16 @@ pub type Recipe {
 }
   claim shows(@crop, @focus)
 
+pub spec fn is_for(recipe: Recipe, picture_name: Str, format: Format) -> Bool {
+  recipe.name == "{format.label}.{picture_name}" and recipe.extent == format.extent
+}
+
 // Returns none if the focal point is outside the picture.
 pub fn Recipe.of(picture_name: Str, picture: Extent, focus: Point, format: Format) -> Recipe? {
   claim (result is not none) == (focus.x < picture.width and focus.y < picture.height)
-  claim if result is some(recipe) { recipe.focus == focus and recipe.extent == format.extent }
+  claim if result is some(recipe) {
+    recipe.focus == focus and is_for(recipe, picture_name, format)
+  }
 
   if not picture.has(focus) { return none }
   crop = geometry.crop_around(focus, picture, format.extent)
