@@ -15,6 +15,13 @@ pub Changed is Shown {
   fn text(self) -> LogLine { "it changed while it was being converted" }
 }
 
+// Another program added or removed a staged file, or the disk ignores the case of names.
+pub data WronglyStaged {}
+
+pub WronglyStaged is Shown {
+  fn text(self) -> LogLine { "its staging folder doesn't hold exactly its new thumbnails" }
+}
+
 // What it takes to switch an album.
 pub type Job {
   pictures: List<Picture>,
@@ -58,6 +65,8 @@ fn finished_in(album: io.Folder, folder: Str, all: [Picture]) -> Set<Text> {
   Set.of(names.flat_map(each_picture => each_picture))
 }
 
+fn Job.recipes(self) -> List<Recipe> { @pictures.flat_map(picture => picture.recipes) }
+
 fn Job.missing_of(self, picture: Picture) -> List<Recipe> {
   picture.recipes.filter(recipe => not @reusable.has(recipe.name))
 }
@@ -65,7 +74,7 @@ fn Job.missing_of(self, picture: Picture) -> List<Recipe> {
 pub fn Job.missing(self) -> List<Recipe> { @pictures.flat_map(picture => @missing_of(picture)) }
 
 pub fn Job.cost(self, usage: Usage) -> Cost {
-  all = @pictures.flat_map(picture => picture.recipes)
+  all = @recipes()
   reused = all.filter(recipe => @reusable.has(recipe.name))
   staged = if reused.is_empty() { 0 } else { space.planned(reused) }
   Cost { new: space.planned(all), staged, freed: usage.shown }
@@ -92,6 +101,8 @@ pub fn Job.convert(self, album: io.Folder, formats: [Format]) {
 
   staging.prepare(album)
   _ = cores.map(@pictures, picture => @stage(album, picture))
+  names = @recipes().map(recipe => recipe.name)
+  if Set.of(album.list_names(staging.staged)) != Set.of(names) { fail WronglyStaged {} }
   if pictures.read_all(album, formats) != @pictures { fail Changed {} }
   staging.switch(album)
 }

@@ -252,6 +252,31 @@ test "thumbnails that go stale during staging aren't shown" with scenarios {
   })
 }
 
+test "an album isn't switched if another program changed what was staged" with scenarios {
+  set_time_limit(120s)
+  with_tool(() => {
+    (removes, adds) = each((true, false), (false, true), (true, true))
+    result = run_with_meddling(() => {
+      if removes { remove_file("lib/a/.thumbnails.staged/small.0.ppm") }
+      if adds { write_file("lib/a/.thumbnails.staged/small.9.ppm", "old") }
+    })
+
+    expect result.stdout.starts_with("kept a: its staging folder doesn't hold exactly")
+    expect shown("a") == Map.of_pairs([("small.0.ppm", copy "ooo".bytes)]) and not has_staging("a")
+  })
+}
+
+test "an album isn't switched if the disk takes two thumbnails' names to be one" with scenarios {
+  with_tool(() => {
+    main_host().edit_disk(disk => { disk.ignores_case = true })
+    add_album("a", 1)
+    before = files_in("lib")
+    expect run_command("lib --size s=1x1 --size S=2x2").stdout
+      .starts_with("kept a: its staging folder doesn't hold exactly")
+    expect files_in("lib") == before
+  })
+}
+
 test "two runs at once act as if one ran after the other" with scenarios {
   set_time_limit(120s)
   with_tool(() => {
