@@ -74,6 +74,11 @@ fn Job.missing_of(self, picture: Picture) -> List<Recipe> {
 pub fn Job.missing(self) -> List<Recipe> { @pictures.flat_map(picture => @missing_of(picture)) }
 
 pub fn Job.cost(self, usage: Usage) -> Cost {
+  // The room that it asks for covers the blocks of every file that it has yet to write.
+  claim result.new - result.staged >= @recipes().sum(recipe => {
+    if @reusable.has(recipe.name) { 0 } else { recipe.file_size().round_up(4096) }
+  })
+
   all = @recipes()
   reused = all.filter(recipe => @reusable.has(recipe.name))
   staged = if reused.is_empty() { 0 } else { space.planned(reused) }

@@ -14,6 +14,14 @@ type Run { library: read io.Folder, formats: [Format], ledger: Ledger, report: R
 type Turn = settled | postponed(Cost)
 
 pub fn convert(library: io.Folder, formats: [Format], budget: Size?) -> Report {
+  claim never uses album.Job.convert except [Run.try_to_switch]
+  claim before Ledger.room(ledger, _) { ledger.budget == budget }
+
+  // Nothing is staged until every album is in the ledger, whether or not it can be converted.
+  claim before album.Job.convert(_) {
+    last survey.all_albums returned surveys and Run.sort_out(surveys: surveys) returned _
+  }
+
   var run = Run { library, formats, ledger: Ledger(budget), report: Report() }
   var waiting = run.sort_out(survey.all_albums(library, formats))
   is_room_known = run.ledger.is_room_known()
@@ -31,6 +39,8 @@ pub fn convert(library: io.Folder, formats: [Format], budget: Size?) -> Report {
 // Reports the albums that need no plan, and returns the others. It removes all that earlier runs
 // staged and that can't be reused.
 fn Run.sort_out(edit self, surveys: [Survey]) -> List<Candidate> {
+  claim every found in surveys { Ledger.record(album: found.album, usage: found.usage) called }
+
   var waiting = List<Candidate>()
   for found in surveys {
     name = found.album
@@ -102,6 +112,15 @@ fn Run.try_to_switch(edit self, name: Str) -> Turn {
     last album.Job.cost returned needed
       and last Ledger.room returned room
       and needed.new - needed.staged <= room
+  }
+
+  // Both sets are in the ledger from the start, in case the old one can't be removed.
+  claim before album.Job.convert(_, _, _) {
+    last album.Job.cost returned needed
+      and last space.measure returned measured
+      and last Ledger.record(_, charged, recorded) returned _
+      and charged == name
+      and recorded == Usage { shown: measured.shown, staged: needed.new }
   }
 
   folder = @library.subfolder(name)

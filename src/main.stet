@@ -2,6 +2,7 @@
 import cli
 import io
 import settings
+import ./album
 import ./library
 import ./preview
 import ./report { Report }
@@ -18,6 +19,12 @@ claim never uses files except [
   staging.switch,
   staging.clear,
 ]
+
+// So the claims on Job.convert cover all that's ever staged or shown.
+claim never uses staging.prepare except [album.Job.convert]
+claim never uses staging.add except [album.Job.convert]
+claim never uses staging.switch except [album.Job.convert]
+claim never uses album.Job.convert except [library.convert]
 
 // Remakes a photo library's thumbnails in new sizes, switching one whole album at a time.
 data Options {
@@ -47,6 +54,10 @@ Budget is Shown, FromText {
 fn run(options: Options) -> Report {
   claim if options.dry_run {
     library.convert never called and io.Folder.open_to_edit never called
+  }
+
+  claim before library.convert(_, formats, limit) {
+    formats == options.sizes and limit == options.budget?.bytes
   }
 
   path = options.library.path()

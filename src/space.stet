@@ -37,7 +37,7 @@ fn free_bytes(folder: io.Folder) -> Int? {
 
 // What each album's thumbnails took when they were last measured.
 pub type Ledger {
-  budget: Size?,
+  pub readonly budget: Size?,
   albums: Map<Text, Size> = Map(),
   unmeasured: Set<Text> = Set(),
   pub readonly used: Int = 0,
@@ -48,6 +48,18 @@ pub fn Ledger.new(budget: Size?) -> Ledger { Ledger { budget } }
 
 // `usage` is none if the album's thumbnails couldn't be measured.
 pub fn Ledger.record(edit self, album: Str, usage: Usage?) {
+  claim @unmeasured.has(album) == (usage is none)
+  claim if usage is some(taken) {
+    @albums.get(album) is some(bytes) and bytes == taken.shown + taken.staged
+  }
+
+  claim every other: Text {
+    if other != album {
+      @albums.get(other) == (old @albums).get(other)
+        and @unmeasured.has(other) == (old @unmeasured).has(other)
+    }
+  }
+
   if usage is some(measured) {
     bytes = measured.shown + measured.staged
     @used += bytes - (@albums.get(album) else 0)

@@ -11,13 +11,31 @@ pub type Finding = up_to_date | waiting(cost: Cost, reusable: Set<Text>) | unrea
 pub data Survey { album: Text, usage: Usage?, finding: Finding }
 
 pub fn all_albums(library: io.Folder, formats: [Format]) -> List<Survey> {
+  claim if succeeds {
+    last album_names returned names and result.map(one => one.album) == names
+  }
+
+  album_names(library).map(name => one_album(library, name, formats))
+}
+
+fn album_names(library: io.Folder) -> List<Text> {
+  claim if succeeds {
+    last io.Folder.list(path: "") returned entries and every entry in entries {
+      if entry.stat.kind is :folder and not entry.name.starts_with(".") { result.has(entry.name) }
+    }
+  }
+
   // A link is included so that it gets reported, though it's never followed.
   library.list()
     .filter(entry => entry.stat.kind is :folder | :link and not entry.name.starts_with("."))
-    .map(entry => one_album(library, entry.name, formats))
+    .map(entry => entry.name)
 }
 
 fn one_album(library: io.Folder, name: Str, formats: [Format]) -> Survey {
+  claim result.album == name
+  claim every space.measure returned taken { result.usage == taken }
+  claim if space.measure failed _ { result.usage is none }
+
   var measured: Usage? = none
   finding: Finding = {
     folder = library.subfolder(name) catch e {
