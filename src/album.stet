@@ -31,6 +31,13 @@ pub type Job {
 
 // Returns none if the album already shows just its new thumbnails.
 pub fn job_for(album: io.Folder, formats: [Format]) -> Job? {
+  claim if succeeds and result is some(job) {
+    last finished_in(_, folder, checked) returned finished
+      and folder == ".thumbnails.staged"
+      and checked == job.pictures
+      and identical(finished, job.reusable)
+  }
+
   all = pictures.read_all(album, formats)
   if is_up_to_date(album, all) { return none }
   Job { pictures: all, reusable: finished_in(album, staging.staged, all) }
@@ -119,6 +126,7 @@ fn Job.stage(self, album: io.Folder, picture: Picture) {
     }
   }
 
+  claim before staging.add(_, name, _) { not @reusable.has(name) }
   claim before staging.add(_, name, contents) {
     last Picture.make(source, _, made) returned files
       and source == picture

@@ -108,6 +108,12 @@ pub fn clear(album: io.Folder, keep: Set<Text> = Set()) {
     identical(folder, album) and is_staged(path) and io.Folder.sync(path: "") returned _
   }
 
+  claim before io.Folder.remove_tree(_, path) {
+    every name in keep {
+      path != ".thumbnails.staged" and path != ".thumbnails.staged/{name}"
+    }
+  }
+
   album.sync()
   if keep.is_empty() { return album.remove_tree(staged) }
   for name in album.list_names(staged) {
