@@ -75,11 +75,11 @@ fn Run.switch_all_that_fit(edit self, take waiting: List<Candidate>) -> List<Can
     }
   }
 
-  // An album that fails upsets the plan, so the rest are planned again until that stops helping.
+  // An album that fails or has grown upsets the plan, so the rest are planned again.
   loop {
-    count = waiting.size
-    waiting = @follow_plan(waiting)
-    if waiting.size == count { return waiting }
+    rest = @follow_plan(waiting)
+    if rest == waiting { return rest }
+    waiting = rest
   }
 }
 

@@ -442,6 +442,24 @@ test "room that a failed album was to take goes to another" with scenarios {
   })
 }
 
+test "room goes to another album whenever an upload makes the first too large" with scenarios {
+  set_time_limit(120s)
+  with_tool(() => {
+    add_album("a", 1)
+    add_album("b", 1)  // The budget has room for only one of them.
+    operation = each(1..=250)
+    (result, uploaded) = sim.pause_at_file_operation(
+      operation,
+      1m,
+      () => run_command("{command} --budget 29000"),
+      _ => write_file("lib/a/originals/1.ppm", gradient(8, 4)),
+    )
+    if operation == 250 { expect uploaded is none }  // So no operation was left out.
+
+    expect result.stdout.ends_with("1 switched, 0 up to date, 1 kept\n")
+  })
+}
+
 test "what a killed run staged makes way for albums that can now switch" with scenarios {
   with_tool(() => {
     add_album("big", 9)
