@@ -7,6 +7,7 @@ import server/scenarios {
   write_file,
 }
 import ./machine { add_album, files_in, has_staging, shown, stage_without_switching }
+import ./model
 import ./samples { gradient }
 
 const command = "lib --size small=2x2 --size wide=4x1"
@@ -541,5 +542,35 @@ test "an album that's a link is reported, and not followed" with scenarios {
     result = run_command("{command}{each("", " --budget 1M")}")
     expect result.stdout.starts_with("kept b") and result.stderr == ""
     expect result.stdout.ends_with("1 switched, 0 up to date, 1 kept\n")
+  })
+}
+
+type Room = Int where -1 <= it <= 20  // This is in half blocks.
+
+test "a run agrees with a plain model of the library" (albums: [model.Album; 4], room: Room)
+    with scenarios {
+  set_time_limit(120s)
+  with_tool(() => {
+    model.set_up(albums)
+    before = List.filled_by(albums.size, n => (shown("{n}"), files_in("lib/{n}/originals")))
+    budget = model.shown_bytes(albums) + room * 2048
+    switched = model.most_that_can_switch(albums, budget)
+    up_to_date = albums.count(one => one.start is :up_to_date)
+    kept = albums.size - switched - up_to_date
+    totals = "{switched} switched, {up_to_date} up to date, {kept} kept\n"
+
+    expect run_command("{model.command} --budget {budget} --dry-run").stdout.ends_with(totals)
+    result = run_command("{model.command} --budget {budget}")
+    expect result.stdout.ends_with(totals) and result.exit_code == min(kept, 1)
+    for n, one in albums {
+      (thumbnails, originals) = before[n]
+      if result.stdout.contains("switched {n}:") {
+        expect one.is_all_new(shown("{n}"))
+      } else {
+        expect shown("{n}") == thumbnails
+      }
+
+      expect files_in("lib/{n}/originals") == originals and not has_staging("{n}")
+    }
   })
 }
