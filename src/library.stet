@@ -108,10 +108,24 @@ fn Run.take_turn(edit self, name: Str) -> Turn {
 
 // The album is surveyed again, since hours may have passed since the plan was made.
 fn Run.try_to_switch(edit self, name: Str) -> Turn {
-  claim before album.Job.convert(_, _, _) {
+  claim before album.Job.convert(started, target, _) {
+    last album.Job.cost returned needed
+      and last Ledger.room(_, asked) returned room
+      and identical(asked, target)
+      and needed.new - needed.staged <= room
+      and last staging.clear(_, kept) returned _
+      and identical(kept, started.reusable)
+  }
+
+  // An album that fits isn't put off.
+  claim if succeeds and result is :postponed(_) {
     last album.Job.cost returned needed
       and last Ledger.room returned room
-      and needed.new - needed.staged <= room
+      and needed.new - needed.staged > room
+  }
+
+  claim before Ledger.room(_) {
+    last space.measure returned measured and Ledger.record(album: name, usage: measured) called
   }
 
   // Both sets are in the ledger from the start, in case the old one can't be removed.

@@ -37,6 +37,8 @@ pub fn prepare(album: io.Folder) {
     }
   }
 
+  claim if succeeds { file_details.copy_permissions never returned false }
+
   album.make_folders(staged)
   if album.exists(shown) {
     is_copied = file_details.copy_permissions(album.subfolder(shown), album.subfolder(staged))
