@@ -151,6 +151,18 @@ test "whatever fails, an album is all old or all new, and the next run finishes"
   })
 }
 
+test "whatever fails, an album that had no thumbnails gets all of them or none" with scenarios {
+  set_time_limit(120s)
+  with_tool(() => {
+    new = add_album_to_disturb("a", 1)
+    io.remove_tree("lib/a/thumbnails")
+
+    first = simulate(() => run_command(command))
+    power_loss()
+    expect shown("a") == new or (shown("a").is_empty() and first.exit_code != 0)
+  })
+}
+
 test "a run that follows a kill can itself fail anywhere" with scenarios {
   set_time_limit(120s)
   with_tool(() => {
@@ -421,6 +433,31 @@ test "an album that can't be measured leaves no room in a budget" with scenarios
   })
 }
 
+test "what was staged is removed if another album can't be measured" with scenarios {
+  with_tool(() => {
+    add_album("a", 1)
+    stage_without_switching("a", command)
+    add_album("b", 1)
+    file_details.chmod("lib/b/thumbnails", 0)
+    expect run_command("{command} --budget 1M").stdout.ends_with("0 up to date, 2 kept\n")
+    expect not has_staging("a")
+  })
+}
+
+test "an album that's deleted during the survey doesn't hold up the others" with scenarios {
+  with_tool(() => {
+    add_album("a", 1)
+    add_album("b", 1)
+    (result, _) = sim.pause_at_file_operation(
+      each(1..=40),
+      1m,
+      () => run_command("{command} --budget 1M"),
+      _ => io.remove_tree("lib/b") catch e { panic("{e}") },
+    )
+    expect result.stdout.contains("switched a")
+  })
+}
+
 test "what was staged for an album that can no longer be read is removed" with scenarios {
   with_tool(() => {
     add_album("a", 1)
@@ -461,6 +498,16 @@ test "room goes to another album whenever an upload makes the first too large" w
   })
 }
 
+test "what a killed run staged is reused with no more room than the first run had" with scenarios {
+  with_tool(() => {
+    add_album("a", 1)  // This takes 8,246 bytes.
+    stage_without_switching("a", command)
+    remove_file("lib/a/.thumbnails.staged/wide.0.ppm")
+    expect run_command("{command} --budget {8_246 + 12_394}").stdout
+      .starts_with("switched a: 1 made, 1 reused\n")
+  })
+}
+
 test "what a killed run staged makes way for albums that can now switch" with scenarios {
   with_tool(() => {
     add_album("big", 9)
@@ -496,6 +543,22 @@ test "a tight budget is kept at every moment, and is still enough after a kill" 
     expect least_space_taken() <= budget
     expect run_command(tight).exit_code == 0
     expect shown("small").size == 2 and shown("large").size == 6
+  })
+}
+
+test "whatever fails, an album isn't staged in room that wasn't freed" with scenarios {
+  set_time_limit(120s)
+  with_tool(() => {
+    add_album("large", 2)  // This takes 12,396 bytes, and grows to 20,692.
+    add_album("small", 1, old_bytes: 36_864)
+    (old_large, old_small) = (shown("large"), shown("small"))
+    budget = 12_396 + 41_014 + 12_394
+
+    _ = simulate(() => run_command("{command} --budget {budget}"))
+    expect least_space_taken() <= budget
+    if shown("small") == old_small {
+      expect shown("large") == old_large and not has_staging("large")
+    }
   })
 }
 

@@ -1,3 +1,4 @@
+import file_details
 import system { FakeDisk }
 import ./samples { gradient }
 
@@ -46,4 +47,15 @@ test "a picture that's replaced after its header was read isn't used" {
     each(gradient(4, 2, 99), gradient(2, 4), gradient(1, 1), gradient(9, 9)),
   )
   expect picture.make(open_album(), picture.recipes) fails io.Error { reason: :changed, .. }
+}
+
+test "a focus.txt that can't be read doesn't mean that no point was chosen" {
+  Fs.files["trip/originals/a.ppm"] = gradient(4, 2)
+  Fs.files["trip/focus.txt"] = concat(["3 1 a.ppm\n", [0xff]])
+  expect read_album() fails io.Error { reason: :not_utf8, .. }
+
+  io.remove("trip/focus.txt")
+  Fs.files["trip/chosen.txt"] = "3 1 a.ppm\n".bytes
+  file_details.make_symlink("chosen.txt", "trip/focus.txt")
+  expect read_album() fails io.Error { reason: :link, .. }
 }

@@ -23,7 +23,12 @@ pub fn measure(album: io.Folder) -> Usage {
 
 fn folder_bytes(album: io.Folder, folder: Str) -> Size {
   if album.stat(folder)?.kind != :folder { return 0 }
-  block + album.walk(folder, _ => true).sum(entry => file_bytes(entry.name, entry.stat.size))
+  entries = album.walk(folder, _ => true) catch e {
+    if album.exists(folder) { fail e }
+    return 0  // Its album has just been deleted.
+  }
+
+  block + entries.sum(entry => file_bytes(entry.name, entry.stat.size))
 }
 
 // Returns none if the file system doesn't say.

@@ -28,3 +28,12 @@ test "a subfolder that can't be listed isn't taken to be empty" {
   Fs.denied = [each("trip/thumbnails", "trip/thumbnails/a", "trip/thumbnails/a/b")]
   expect measure_trip() fails io.Error { reason: :denied, .. }
 }
+
+test "the budget alone decides if the disk has no way to say what's free" {
+  Fs.files["trip/focus.txt"] = []
+  folder = io.Folder.open_to_read("trip")
+  Disk.free_space.answer_next(:failed(:unsupported))
+  expect Ledger(500).room(folder) == 500
+  Disk.free_space.answer_next(:failed(:denied))
+  expect Ledger(500).room(folder) fails io.Error { reason: :denied, .. }
+}

@@ -28,6 +28,7 @@ chmod 640 lib/trip/thumbnails/small.a.ppm
 # Another process holds the lock.
 expect_exit 2 flock lib "$PROGRAM" lib --size small=1x1
 expect_text err 'another run'
+expect_exit 2 flock lib "$PROGRAM" lib --size small=1x1 --dry-run
 
 expect_exit 0 "$PROGRAM" lib --size small=1x1
 expect_text out 'switched trip'
