@@ -31,6 +31,8 @@ SPEC.md is a short brief. These are the readings that were chosen, for the owner
 - A file counts as its size rounded up to 4 KiB, plus a little for its name, and a folder as 4 KiB.
 - A library that's already over its budget switches nothing, since staging would take it further.
 - What a link leads to isn't counted toward the budget.
+- An album is measured as the run starts, and again at its own turn. Thumbnails that the service
+  adds to it at other times aren't counted until it's next measured.
 - The plan assumes that the library is on one disk. Each album's own disk is checked at its turn.
 - Every folder in the library is an album, and one without `originals/` is reported as kept.
 - Albums and originals whose names begin with a dot are ignored. Anything else in `originals/` has

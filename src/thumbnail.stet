@@ -30,6 +30,10 @@ pub fn Recipe.of(picture_name: Str, picture: Extent, focus: Point, format: Forma
     recipe.focus == focus and is_for(recipe, picture_name, format)
   }
 
+  claim if result is some(recipe) {
+    recipe.crop == geometry.crop_around(focus, picture, format.extent)
+  }
+
   if not picture.has(focus) { return none }
   crop = geometry.crop_around(focus, picture, format.extent)
   Recipe { name: format.thumbnail_name(picture_name), focus, crop, extent: format.extent }
