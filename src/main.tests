@@ -265,6 +265,36 @@ test "thumbnails that go stale during staging aren't shown" with scenarios {
   })
 }
 
+test "an album that's made private during staging stays private" with scenarios {
+  with_tool(() => {
+    result = run_with_meddling(() => file_details.chmod("lib/a/thumbnails", 0o700) catch e {
+      panic("{e}")
+    })
+
+    expect result.stdout.starts_with("switched a")
+    expect file_details.metadata("lib/a/thumbnails", false)?.mode == 0o700
+  })
+}
+
+test "a thumbnail that's made private after a kill is reused, and stays private" with scenarios {
+  with_tool(() => {
+    add_album("a", 1)
+    stage_without_switching("a", command)
+    file_details.chmod("lib/a/thumbnails/small.0.ppm", 0o600)
+    expect run_command(command).stdout.starts_with("switched a: 0 made, 2 reused")
+    expect file_details.metadata("lib/a/thumbnails/small.0.ppm", false)?.mode == 0o600
+  })
+}
+
+test "a folder that gives its group to new files still does" with scenarios {
+  with_tool(() => {
+    add_album("a", 1)
+    file_details.chmod("lib/a/thumbnails", 0o2770)
+    expect run_command(command).stdout.starts_with("switched a")
+    expect file_details.metadata("lib/a/thumbnails", false)?.mode == 0o2770
+  })
+}
+
 test "an album isn't switched if another program changed what was staged" with scenarios {
   set_time_limit(120s)
   with_tool(() => {
