@@ -295,6 +295,68 @@ test "a folder that gives its group to new files still does" with scenarios {
   })
 }
 
+type Mode = Int where 0 <= it <= 0o7777
+type Id = Int where 0 <= it <= 2
+type Operation = Int where 1 <= it <= 250  // A run that converts one small album has no more.
+
+// The tests' user has to be able to work on what it owns, so the owner gets every right.
+data Access { mode: Mode, user: Id, group: Id }
+
+fn Access.give_to(self, path: Path) {
+  file_details.chown(path, @user, @group)
+  file_details.chmod(path, @mode | 0o700)
+}
+
+fn Access.is_that_of(self, path: Path) -> Bool {
+  file_details.metadata(path, false) is some(found)
+    and (found.mode, found.user, found.group) == (@mode | 0o700, @user, @group)
+}
+
+test "a switch changes nobody's access, whenever in the staging it was set" (
+  folder: Access,
+  file: Access,
+  operation: Operation,
+  is_killed: Bool,
+) with scenarios {
+  set_time_limit(120s)
+  with_tool(() => {
+    add_album("a", 1)
+    before = shown("a")
+    (_, was_set) = sim.pause_at_file_operation(
+      operation,
+      1m,
+      () => run_command(command),
+      _ => {
+        is_staging =
+          shown("a") == before and not files_in("lib/a/.thumbnails.staged").has("wide.0.ppm")
+        if is_killed { kill() } else if not is_staging { return false }
+        folder.give_to("lib/a/thumbnails") catch e { panic("{e}") }
+        file.give_to("lib/a/thumbnails/small.0.ppm") catch e { panic("{e}") }
+        true
+      },
+    )
+
+    if was_set != true { return }
+    expect run_command(command).exit_code == 0
+    expect folder.is_that_of("lib/a/thumbnails") and file.is_that_of("lib/a/thumbnails/small.0.ppm")
+  })
+}
+
+test "a power cut doesn't make a reused thumbnail public again" with scenarios {
+  set_time_limit(120s)
+  with_tool(() => {
+    add_album("a", 1)
+    stage_without_switching("a", command)
+    private = Access { mode: 0o700, user: 0, group: 0 }
+    private.give_to("lib/a/thumbnails/small.0.ppm")
+    io.sync_tree("lib")
+
+    _ = simulate(() => run_command(command))
+    power_loss()
+    expect private.is_that_of("lib/a/thumbnails/small.0.ppm")
+  })
+}
+
 test "an album isn't switched if another program changed what was staged" with scenarios {
   set_time_limit(120s)
   with_tool(() => {
