@@ -43,8 +43,12 @@ SPEC.md is a short brief. These are the readings that were chosen, for the owner
   So is one whose staging folder has lost a file or gained one.
 - What was staged for an album that ends up kept is removed. So is all that a killed run staged, if
   more albums can switch without it.
-- A new `thumbnails/` has the old one's permissions, and a thumbnail has those of the old one with
-  its name. If there's none, the umask decides.
+- A new `thumbnails/` has the permissions that the old one has when the staging ends, and a thumbnail
+  has those of the old one with its name. That's the mode, group and ACLs, and under root the owner.
+  If there's no old one, it gets what any new file there would.
+- An album is kept if the user who runs the converter can't read those permissions, or can't keep a
+  group that matters to them. So is one whose `thumbnails/` is sticky and open to all, like /tmp, if
+  a thumbnail that's to be replaced there is a stranger's.
 - A thumbnail is always exactly the size that was asked for, so a small picture is enlarged. Its
   pixels are averages of the stored values, with no gamma correction.
 - A picture's sides are at most 16,777,216 and a thumbnail's at most 10,000. A PPM header has to end

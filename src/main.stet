@@ -16,6 +16,7 @@ claim never uses files except [
   io.Folder.lock,
   staging.prepare,
   staging.add,
+  staging.match_thumbnail,
   staging.switch,
   staging.clear,
 ]
@@ -23,6 +24,7 @@ claim never uses files except [
 // So the claims on Job.convert cover all that's ever staged or shown.
 claim never uses staging.prepare except [album.Job.convert]
 claim never uses staging.add except [album.Job.convert]
+claim never uses staging.match_thumbnail except [album.Job.convert]
 claim never uses staging.switch except [album.Job.convert]
 claim never uses album.Job.convert except [library.convert]
 

@@ -337,8 +337,43 @@ test "a switch changes nobody's access, whenever in the staging it was set" (
     )
 
     if was_set != true { return }
-    expect run_command(command).exit_code == 0
+
+    // In a folder like /tmp, a stranger's file may have been planted, so std won't replace it.
+    is_refused = folder.mode & 0o1002 == 0o1002
+      and file.user != 0
+      and file.user != folder.user
+      and shown("a") == before
+      and not files_in("lib/a/.thumbnails.staged").has("small.0.ppm")
+    expect run_command(command).exit_code == if is_refused { 1 } else { 0 }
     expect folder.is_that_of("lib/a/thumbnails") and file.is_that_of("lib/a/thumbnails/small.0.ppm")
+  })
+}
+
+test "a stranger's thumbnail in a folder like /tmp keeps its album" with scenarios {
+  with_tool(() => {
+    add_album("a", 1)
+    file_details.chmod("lib/a/thumbnails", 0o1777)
+    file_details.chown("lib/a/thumbnails/small.0.ppm", 1, none)
+    before = files_in("lib")
+    expect run_command(command).stdout.starts_with("kept a") and files_in("lib") == before
+  })
+}
+
+test "a user who can't keep a thumbnail's group switches only if that locks nobody out"
+    with scenarios {
+  with_tool(() => {
+    add_album("a", 1)
+    (mode, outcome) = each((0o644, "switched a"), (0o640, "kept a"))
+    file_details.chown("lib/a/thumbnails/small.0.ppm", 1, 1)
+    file_details.chmod("lib/a/thumbnails/small.0.ppm", mode)
+    file_details.chown("lib/a/thumbnails", 2, 2)
+    main_host().edit_disk(disk => {
+      disk.user = 2
+      disk.group = 2
+    })
+
+    expect run_command(command).stdout.starts_with(outcome)
+    expect file_details.metadata("lib/a/thumbnails/small.0.ppm", false)?.mode == mode
   })
 }
 

@@ -2,6 +2,9 @@
 // album, which then trades places with the shown one in a single step.
 import file_details
 import io
+import system { OpenFile }
+import unix { FileControl }
+import ./permissions
 
 pub const shown = "thumbnails"
 
@@ -29,20 +32,94 @@ fn staged_path(name: Str) -> Text {
 // Makes the staging folder, if there's none. It has the shown one's permissions before anything is
 // added, so a private album stays private.
 pub fn prepare(album: io.Folder) {
-  claim never uses files except [files.read, io.Folder.make_folders, file_details.copy_permissions]
+  claim never uses files except [files.read, io.Folder.make_folders, match_folder]
   claim before io.Folder.make_folders(folder, path) { identical(folder, album) and is_staged(path) }
-  claim before file_details.copy_permissions<io.Folder, io.Folder>(_, to) {
+  claim before match_folder(folder) { identical(folder, album) }
+  claim if succeeds { match_folder returned _ }
+
+  album.make_folders(staged)
+  match_folder(album)
+}
+
+// Gives the staging folder the permissions that the shown one has now.
+fn match_folder(album: io.Folder) {
+  claim never uses files except [files.read, copy_permissions]
+  claim before copy_permissions(_, to) {
     any io.Folder.subfolder(folder, path) returned opened {
-      identical(folder, album) and is_staged(path) and identical(opened, to)
+      identical(folder, album) and is_staged(path) and identical(opened.handle, to)
     }
   }
 
+  claim if succeeds { copy_permissions never failed }
+
+  if not album.exists(shown) { return }
+  from = album.subfolder(shown)
+  to = album.subfolder(staged)
+  _ = copy_permissions(from.handle, to.handle) catch reason { fail album.error(shown, reason) }
+}
+
+// Gives a staged thumbnail the permissions that the old one with its name has now. They may have
+// changed since it was made, even in an earlier run.
+pub fn match_thumbnail(album: io.Folder, name: Str) {
+  claim never uses files except [files.read, copy_permissions, io.File.sync]
+  claim before copy_permissions(_, to) {
+    any io.Folder.open(folder, path) returned opened {
+      identical(folder, album) and is_staged(path) and identical(opened.handle, to)
+    }
+  }
+
+  claim if succeeds { copy_permissions never failed }
+
+  predecessor = "{shown}/{name}"
+  from = album.open(predecessor) catch e {
+    if e.reason is :missing | :link | :is_folder | :not_file { return }
+    fail e
+  }
+
+  to = album.open(staged_path(name))
+  has_changed = copy_permissions(from.handle, to.handle) catch reason {
+    fail album.error(predecessor, reason)
+  }
+
+  if has_changed { to.sync() }
+}
+
+// Returns whether `to` has changed. It gets the owner too, if this user may give it away.
+fn copy_permissions(from: OpenFile, to: OpenFile) -> Bool fails system.FsError {
+  claim never uses files except [
+    files.read,
+    file_details.copy_permissions,
+    file_details.set_metadata,
+    FileControl.set_attribute,
+  ]
+  claim before file_details.copy_permissions<OpenFile, OpenFile>(_, file) { identical(file, to) }
+  claim before file_details.set_metadata<OpenFile>(file, path) {
+    identical(file, to) and path == ""
+  }
+
+  claim before FileControl.set_attribute(file) { identical(file, to) }
   claim if succeeds { file_details.copy_permissions never returned false }
 
-  album.make_folders(staged)
-  if album.exists(shown) {
-    is_copied = file_details.copy_permissions(album.subfolder(shown), album.subfolder(staged))
-    if not is_copied { fail album.error(shown, :denied) }
+  {
+    wanted = permissions.of(from)
+    had = permissions.of(to)
+    if had == wanted { return false }
+
+    // A file's other name could be an original's.
+    details = file_details.metadata_of(to)
+    if details.kind is :file and details.links > 1 { fail system.FsError.link }
+
+    // The library's call leaves out the set-group-ID and sticky bits, and the default ACL.
+    if not file_details.copy_permissions(from, to) { fail system.FsError.denied }
+    if wanted.mode > 0o777 { file_details.set_metadata(to, mode: wanted.mode) }
+    if had.default_acl != wanted.default_acl {
+      outcome = FileControl.set_attribute(to, permissions.default_acl_name, wanted.default_acl)
+      if outcome is :failed(reason) { fail reason }
+    }
+
+    permissions.of(to) != had
+  } catch io.Error(e) {
+    fail e.reason
   }
 }
 
@@ -77,7 +154,15 @@ pub fn add(album: io.Folder, name: Str, contents: [u8]) {
 
 // Shows the staged thumbnails. The `clear` that follows makes that durable.
 pub fn switch(album: io.Folder) {
-  claim never uses files except [files.read, io.Folder.sync, io.Folder.rename, io.Folder.swap]
+  claim never uses files except [
+    files.read,
+    match_folder,
+    io.Folder.sync,
+    io.Folder.rename,
+    io.Folder.swap,
+  ]
+  claim before match_folder(folder) { identical(folder, album) }
+  claim before io.Folder.sync(_) { match_folder returned _ }
   claim before io.Folder.rename(folder, from, to, _, into) {
     identical(folder, album)
       and into is none
@@ -95,6 +180,7 @@ pub fn switch(album: io.Folder) {
 
   claim succeeds == (io.Folder.rename returned _ or io.Folder.swap returned true)
 
+  match_folder(album)
   album.sync(staged)
   if not album.exists(shown) { return album.rename(staged, shown, durable: false) }
 

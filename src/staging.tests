@@ -1,3 +1,4 @@
+import file_details
 import system { FakeDisk }
 
 with Fs, Disk, FileInfo, FileControl = FakeDisk.new()
@@ -13,4 +14,16 @@ test "names that only look like a way out are staged and removed" {
 
   clear(album, Set<Text>.of(["kept"]))
   expect Fs.files.keys().sorted() == ["trip/.thumbnails.staged/kept", "trip/originals/a.ppm"]
+}
+
+test "permissions aren't set on a staged file that's also an original" {
+  Fs.files["trip/originals/a.ppm"] = "picture".bytes
+  Fs.files["trip/thumbnails/s.a.ppm"] = "old".bytes
+  file_details.chmod("trip/thumbnails/s.a.ppm", 0o666)
+  album = io.Folder.open_to_edit("trip")
+  prepare(album)
+  file_details.make_hard_link_in(album, "originals/a.ppm", ".thumbnails.staged/s.a.ppm")
+
+  expect match_thumbnail(album, "s.a.ppm") fails io.Error { reason: :link, .. }
+  expect file_details.metadata_in(album, "originals/a.ppm")?.mode == 0o644
 }
