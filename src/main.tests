@@ -625,6 +625,24 @@ test "room goes to another album whenever an upload makes the first too large" w
   })
 }
 
+test "room goes to another album whenever the disk fills too far for the first" with scenarios {
+  set_time_limit(120s)
+  with_tool(() => {
+    add_album("a", 3)  // This needs 28,990 bytes, and is preferred because it grows less.
+    add_album("b", 2, old_bytes: 0)  // This needs 20,692.
+    main_host().edit_disk(disk => { disk.free_bytes = 29_000 })
+    operation = each(1..=250)
+    (result, _) = sim.pause_at_file_operation(
+      operation,
+      1m,
+      () => run_command(command),
+      _ => main_host().edit_disk(disk => { disk.free_bytes -= 4000 }),
+    )
+
+    expect result.stdout.contains("switched a") or result.stdout.contains("switched b")
+  })
+}
+
 test "what a killed run staged is reused with no more room than the first run had" with scenarios {
   with_tool(() => {
     add_album("a", 1)  // This takes 8,246 bytes.
