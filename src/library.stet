@@ -67,6 +67,16 @@ fn Run.sort_out(edit self, surveys: [Survey]) -> List<Candidate> {
 
 // Returns the albums that there was no room for.
 fn Run.switch_all_that_fit(edit self, take waiting: List<Candidate>) -> List<Candidate> {
+  // It gives up only when a fresh plan has room for nothing, and offered each album that's left
+  // either a place in that plan or a turn.
+  claim if succeeds {
+    last Ledger.room returned room
+      and last plan.order(offered, allowed) returned planned
+      and allowed == room
+      and planned.is_empty()
+      and every one in result { offered.has(one) or Run.take_turn(name: one.album) called }
+  }
+
   discarded = plan.to_discard(waiting, @ledger.room(@library))
   for edit one in waiting {
     if discarded.has(one.album) {
