@@ -85,18 +85,32 @@ fn Run.switch_all_that_fit(edit self, take waiting: List<Candidate>) -> List<Can
     }
   }
 
-  // An album that fails or has grown upsets the plan, so the rest are planned again.
+  // An album that fails or has grown upsets the plan, and so does a disk that fills, so the rest
+  // are planned again. If a plan got nowhere, its albums sit out until another does.
+  var sitting_out = Set<Text>()
   loop {
-    rest = @follow_plan(waiting)
-    if rest == waiting { return rest }
+    invariant every name in sitting_out { Run.take_turn(name: name) called }
+
+    eligible = waiting.filter(one => not sitting_out.has(one.album))
+    turns = plan.order(eligible, @ledger.room(@library))
+    if turns.is_empty() { return waiting }
+    rest = @take_turns(turns, waiting)
+    if rest == waiting {
+      for one in turns { sitting_out.add(one.album) }
+    } else {
+      sitting_out = Set()
+    }
+
     waiting = rest
   }
 }
 
 // Returns the albums that are still waiting.
-fn Run.follow_plan(edit self, waiting: [Candidate]) -> List<Candidate> {
+fn Run.take_turns(edit self, turns: [Candidate], waiting: [Candidate]) -> List<Candidate> {
+  claim every one in turns { Run.take_turn(name: one.album) called }
+
   var costs = Map.of(waiting, one => (one.album, one.cost))
-  for one in plan.order(waiting, @ledger.room(@library)) {
+  for one in turns {
     match @take_turn(one.album) {
       :settled => _ = costs.swap_remove(one.album)
       :postponed(cost) => costs[one.album] = cost
