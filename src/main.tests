@@ -643,6 +643,18 @@ test "room goes to another album whenever the disk fills too far for the first" 
   })
 }
 
+test "when an album fails to make room, two small ones still beat a large one" with scenarios {
+  with_tool(() => {
+    add_album("fails", 1, old_bytes: 36_864)  // This takes 41,014 bytes.
+    add_album("large", 3, old_bytes: 0)       // This takes 4,258, and needs 28,990.
+    add_album("small1", 1, old_bytes: 0)      // These take 4,150 each, and need 12,394.
+    add_album("small2", 1, old_bytes: 0)
+    main_host().edit_disk(disk => { disk.denied = ["lib/fails/.thumbnails.staged/.wide.0.ppm"] })
+    expect run_command("{command} --budget {41_014 + 4_258 + 2 * 4_150 + 29_000}").stdout
+      .ends_with("2 switched, 0 up to date, 2 kept\n")
+  })
+}
+
 test "what a killed run staged is reused with no more room than the first run had" with scenarios {
   with_tool(() => {
     add_album("a", 1)  // This takes 8,246 bytes.
