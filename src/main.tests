@@ -794,3 +794,23 @@ test "a run agrees with a plain model of the library" (albums: [model.Album; 4],
     }
   })
 }
+
+test "room that an album fails to make isn't planned with" with scenarios {
+  set_time_limit(120s)
+  with_tool(() => {
+    growing = [each(1..=3), each(1..=3), each(1..=3)]
+    if not growing.is_sorted() { return }
+    shrinking = model.Album { start: :fresh, pictures: 1, old_blocks: 7, x: 0, y: 0 }
+    var albums =
+      [shrinking] + growing.map(pictures => model.Album { ..shrinking, pictures, old_blocks: 0 })
+    model.set_up(albums)
+    budget = model.shown_bytes(albums) + each(6..=20) * 2048
+    main_host().edit_disk(disk => { disk.denied = ["lib/0/.thumbnails.staged/.wide.0.ppm"] })
+
+    // The run should do as well as one that knew from the start.
+    albums[0].start = :unreadable
+    switched = model.most_that_can_switch(albums, budget)
+    expect run_command("{model.command} --budget {budget}").stdout
+      .ends_with("{switched} switched, 0 up to date, {4 - switched} kept\n")
+  })
+}
