@@ -92,8 +92,9 @@ fn Run.switch_all_that_fit(edit self, take waiting: List<Candidate>) -> List<Can
     invariant every name in sitting_out { Run.take_turn(name: name) called }
 
     eligible = waiting.filter(one => not sitting_out.has(one.album))
-    turns = plan.order(eligible, @ledger.room(@library))
-    if turns.is_empty() { return waiting }
+    chosen = plan.order(eligible, @ledger.room(@library))
+    if chosen.is_empty() { return waiting }
+    turns = plan.first_round(chosen)
     rest = @take_turns(turns, waiting)
     if rest == waiting {
       for one in turns { sitting_out.add(one.album) }

@@ -44,6 +44,15 @@ pub fn order(candidates: [Candidate], room: Int) -> List<Candidate> {
   chosen
 }
 
+// Returns the part of a plan to follow before planning again. The albums that grow spend their room
+// for good, so they're chosen only once it's known how much the others have really freed.
+pub fn first_round(chosen: [Candidate]) -> List<Candidate> {
+  claim result.is_empty() == chosen.is_empty()
+
+  shrinking = chosen.filter(one => one.cost.gain() >= 0)
+  if shrinking.is_empty() { chosen } else { shrinking }
+}
+
 pub fn Candidate.afresh(self) -> Candidate {
   Candidate { ..self, cost: Cost { ..@cost, staged: 0 } }
 }
