@@ -665,6 +665,26 @@ test "what a killed run staged is reused with no more room than the first run ha
   })
 }
 
+test "an album that uploads put off still reuses what a killed run staged" with scenarios {
+  set_time_limit(120s)
+  with_tool(() => {
+    add_album("a", 1)  // This takes 8,246 bytes, and has staged 12,394.
+    stage_without_switching("a", command)
+    add_album("b", 1, old_bytes: 36_864)  // This takes 41,014, and needs 12,394.
+    (result, were_uploaded) = sim.pause_at_file_operation(
+      each(1..=250),
+      1m,
+      () => run_command("{command} --budget {8_246 + 12_394 + 41_014 + 12_394}"),
+      _ => for i in 1..=2 { write_file("lib/a/originals/{i}.ppm", gradient(8, 4)) },
+    )
+
+    expect were_uploaded is not none and result.stdout.contains("switched b")
+    if shown("a").size == 6 {
+      expect result.stdout.contains("switched a: 4 made, 2 reused")
+    }
+  })
+}
+
 test "what a killed run staged makes way for albums that can now switch" with scenarios {
   with_tool(() => {
     add_album("big", 9)
