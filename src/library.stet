@@ -77,6 +77,13 @@ fn Run.switch_all_that_fit(edit self, take waiting: List<Candidate>) -> List<Can
       and every one in result { offered.has(one) or Run.take_turn(name: one.album) called }
   }
 
+  // Finished thumbnails are thrown away only if they're in the way, or their album is done with.
+  claim before Run.clear(_, cleared) {
+    (last plan.to_discard returned in_the_way and in_the_way.has(cleared))
+      or Run.try_to_switch(name: cleared) returned :settled
+      or Run.try_to_switch(name: cleared) failed _
+  }
+
   discarded = plan.to_discard(waiting, @ledger.room(@library))
   for edit one in waiting {
     if discarded.has(one.album) {
