@@ -10,7 +10,8 @@ import ./survey { Survey }
 
 type Run { library: read io.Folder, formats: [Format], ledger: Ledger, report: Report }
 
-// How an album's turn ended. One that's `postponed` didn't fit after all, and is planned again.
+// How an album's turn ended. One that's `postponed` didn't fit after all, and is planned again
+// with what it has staged.
 type Turn = settled | postponed(Cost)
 
 pub fn convert(library: io.Folder, formats: [Format], budget: Size?) -> Report {
@@ -84,20 +85,13 @@ fn Run.switch_all_that_fit(edit self, take waiting: List<Candidate>) -> List<Can
       or Run.try_to_switch(name: cleared) failed _
   }
 
-  discarded = plan.to_discard(waiting, @ledger.room(@library))
-  for edit one in waiting {
-    if discarded.has(one.album) {
-      @clear(one.album)
-      one = one.afresh()
-    }
-  }
-
   // An album that fails or has grown upsets the plan, and so does a disk that fills, so the rest
   // are planned again. If a plan got nowhere, its albums sit out until another does.
   var sitting_out = Set<Text>()
   loop {
     invariant every name in sitting_out { Run.take_turn(name: name) called }
 
+    @discard_what_is_in_the_way(edit waiting)
     eligible = waiting.filter(one => not sitting_out.has(one.album))
     chosen = plan.order(eligible, @ledger.room(@library))
     if chosen.is_empty() { return waiting }
@@ -113,6 +107,16 @@ fn Run.switch_all_that_fit(edit self, take waiting: List<Candidate>) -> List<Can
   }
 }
 
+fn Run.discard_what_is_in_the_way(edit self, edit waiting: List<Candidate>) {
+  discarded = plan.to_discard(waiting, @ledger.room(@library))
+  for edit one in waiting {
+    if discarded.has(one.album) {
+      @clear(one.album)
+      one = one.afresh()
+    }
+  }
+}
+
 // Returns the albums that are still waiting.
 fn Run.take_turns(edit self, turns: [Candidate], waiting: [Candidate]) -> List<Candidate> {
   claim every one in turns { Run.take_turn(name: one.album) called }
@@ -121,7 +125,11 @@ fn Run.take_turns(edit self, turns: [Candidate], waiting: [Candidate]) -> List<C
   for one in turns {
     match @take_turn(one.album) {
       :settled => _ = costs.swap_remove(one.album)
-      :postponed(cost) => costs[one.album] = cost
+      // What couldn't be discarded isn't counted on again, or the rounds might never end.
+      :postponed(cost) => costs[one.album] = Cost {
+        ..cost,
+        staged: min(cost.staged, one.cost.staged),
+      }
     }
   }
 
@@ -134,7 +142,7 @@ fn Run.take_turn(edit self, name: Str) -> Turn {
     :settled
   }
 
-  @clear(name)
+  if turn is :settled { @clear(name) }
   turn
 }
 
@@ -179,7 +187,7 @@ fn Run.try_to_switch(edit self, name: Str) -> Turn {
   usage = space.measure(folder)
   @ledger.record(name, usage)
   cost = job.cost(usage)
-  if cost.need() > @ledger.room(folder) { return :postponed(Cost { ..cost, staged: 0 }) }
+  if cost.need() > @ledger.room(folder) { return :postponed(cost) }
 
   // The space counts as taken until a measurement shows that it's free again.
   @ledger.record(name, Usage { ..usage, staged: cost.new })

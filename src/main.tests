@@ -685,6 +685,21 @@ test "an album that uploads put off still reuses what a killed run staged" with 
   })
 }
 
+test "what was staged is removed whenever uploads leave its album no room" with scenarios {
+  set_time_limit(120s)
+  with_tool(() => {
+    add_album("a", 1)
+    stage_without_switching("a", command)
+    _ = sim.pause_at_file_operation(
+      each(1..=250),
+      1m,
+      () => run_command("{command} --budget {8_246 + 12_394}"),
+      _ => write_file("lib/a/originals/1.ppm", gradient(8, 4)),
+    )
+    expect not has_staging("a")
+  })
+}
+
 test "what a killed run staged makes way for albums that can now switch" with scenarios {
   with_tool(() => {
     add_album("big", 9)

@@ -61,6 +61,7 @@ pub fn Candidate.afresh(self) -> Candidate {
 // ones that won't switch, or all of them if more albums can switch that way.
 pub fn to_discard(candidates: [Candidate], room: Int) -> Set<Text> {
   begun = candidates.filter(one => one.cost.staged > 0)
+  if begun.is_empty() { return Set() }
   resumed = order(candidates, room)
   afresh = order(candidates.map(one => one.afresh()), room + begun.sum(one => one.cost.staged))
   worth_keeping =
