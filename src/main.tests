@@ -265,6 +265,24 @@ test "thumbnails that go stale during staging aren't shown" with scenarios {
   })
 }
 
+// Rewrites a file and puts its time back, as an editor that preserves dates does.
+fn overwrite_in_place(path: Path, contents: [u8]) {
+  before = file_details.metadata(path, false) else panic("it's there")
+  io.open_to_write(path).write_at(0, contents)
+  file_details.set_times(path, before.modified, before.accessed)
+}
+
+test "a picture that's retouched during staging is noticed, though its time is kept"
+    with scenarios {
+  with_tool(() => {
+    result = run_with_meddling(() => {
+      overwrite_in_place("lib/a/originals/0.ppm", gradient(8, 4, 99)) catch e { panic("{e}") }
+    })
+
+    expect result.stdout.starts_with("kept a: it changed while it was being converted")
+  })
+}
+
 test "an album that's made private during staging stays private" with scenarios {
   with_tool(() => {
     result = run_with_meddling(() => file_details.chmod("lib/a/thumbnails", 0o700) catch e {
