@@ -283,6 +283,47 @@ test "a picture that's retouched during staging is noticed, though its time is k
   })
 }
 
+test "whenever in the staging a source is rewritten, no stale thumbnail is shown" with scenarios {
+  set_time_limit(120s)
+  with_tool(() => {
+    add_album("a", 1)
+    write_file("lib/a/focus.txt", "0 0 0.ppm")
+    before = shown("a")
+    if each(false, true) {
+      stage_without_switching("a", command)
+      remove_file("lib/a/.thumbnails.staged/wide.0.ppm")
+    }
+
+    is_picture = each(false, true)
+    (_, was_staging) = sim.pause_at_file_operation(
+      each(1..=200),
+      1m,
+      () => run_command(command),
+      _ => {
+        if shown("a") != before or files_in("lib/a/.thumbnails.staged").has("wide.0.ppm") {
+          return false
+        }
+
+        {
+          if is_picture {
+            overwrite_in_place("lib/a/originals/0.ppm", gradient(8, 4, 99))
+          } else {
+            overwrite_in_place("lib/a/focus.txt", "7 3 0.ppm")
+          }
+        } catch e {
+          panic("{e}")
+        }
+
+        true
+      },
+    )
+
+    if was_staging == true and shown("a") != before {
+      expect run_command("{command} --dry-run").stdout.ends_with("1 up to date, 0 kept\n")
+    }
+  })
+}
+
 test "an album that's made private during staging stays private" with scenarios {
   with_tool(() => {
     result = run_with_meddling(() => file_details.chmod("lib/a/thumbnails", 0o700) catch e {
