@@ -42,7 +42,8 @@ SPEC.md is a short brief. These are the readings that were chosen, for the owner
 - An album with no pictures gets an empty `thumbnails/`.
 - An album is staged whole even if just one picture has changed since it was last switched.
 - An album whose pictures or focal points change while it's being staged is kept until the next run.
-  So is one whose staging folder has lost a file or gained one.
+  New permissions or a new hard link count as a change to a picture. An album is also kept if its
+  staging folder has lost a file or gained one.
 - What was staged for an album that ends up kept is removed. So is all that a killed run staged, if
   more albums can switch without it.
 - A new `thumbnails/` has the permissions that the old one has when the staging ends, and a thumbnail

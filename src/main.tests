@@ -295,8 +295,9 @@ test "whenever in the staging a source is rewritten, no stale thumbnail is shown
     }
 
     is_picture = each(false, true)
+    operation = each(1..=200)
     (_, was_staging) = sim.pause_at_file_operation(
-      each(1..=200),
+      operation,
       1m,
       () => run_command(command),
       _ => {
@@ -318,6 +319,7 @@ test "whenever in the staging a source is rewritten, no stale thumbnail is shown
       },
     )
 
+    if operation == 200 { expect was_staging != true }  // So no operation was left out.
     if was_staging == true and shown("a") != before {
       expect run_command("{command} --dry-run").stdout.ends_with("1 up to date, 0 kept\n")
     }

@@ -1,6 +1,8 @@
 // Reads an album's originals and focal points, and makes thumbnails from them in memory.
+import file_details
 import io
 import sha256 { Sha256 }
+import system { FileTime }
 import ./focus
 import ./geometry { Point }
 import ./ppm
@@ -13,8 +15,15 @@ const originals = "originals"
 // Pixels are read in pieces of about this size, or a row at a time if that's more.
 const piece_bytes = 1 << 18
 
+// A program can put a file's time of modification back, but not the time when its inode changed.
+pub data Version { stat: io.Stat, changed: FileTime }
+
+fn Version.of(file: io.File) -> Version {
+  Version { stat: file.stat(), changed: file_details.metadata_of(file).changed }
+}
+
 // An original as it was when its album was read, with a recipe for each of the style's sizes.
-pub data Picture { name: Text, stat: io.Stat, header: ppm.Header, recipes: List<Recipe> }
+pub data Picture { name: Text, version: Version, header: ppm.Header, recipes: List<Recipe> }
 
 pub type BadPicture = damaged(name: Text, flaw: ppm.Flaw) | focus_outside(name: Text)
 
@@ -66,7 +75,7 @@ fn read_one(album: io.Folder, name: Str, chosen: Point?, formats: [Format]) -> P
   }
 
   file = album.open("{originals}/{name}")
-  stat = file.stat()
+  version = Version.of(file)
   size = file.size()
   start = file.read_exact(0, min(size, ppm.max_header_bytes)) else fail file.error(:changed)
   header = ppm.parse_header(start, size) catch flaw { fail BadPicture.damaged(name, flaw) }
@@ -75,7 +84,7 @@ fn read_one(album: io.Folder, name: Str, chosen: Point?, formats: [Format]) -> P
     Recipe.of(name, header.extent, point, format) else fail BadPicture.focus_outside(name)
   })
 
-  Picture { name, stat, header, recipes }
+  Picture { name, version, header, recipes }
 }
 
 // Returns the file for each of these recipes, and reads the original just once.
@@ -113,6 +122,6 @@ fn Picture.each_row(self, album: io.Folder, handle: fn(Int, [u8])) -> Fingerprin
     for i in 0..rows { handle(top + i, piece[i * row_bytes..(i + 1) * row_bytes]) }
   }
 
-  if file.stat() != @stat { fail file.error(:changed) }
+  if Version.of(file) != @version { fail file.error(:changed) }
   hash.digest()
 }
