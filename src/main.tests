@@ -70,6 +70,14 @@ test "a link to the originals doesn't lead to their removal" with scenarios {
   })
 }
 
+test "a thumbnail may have the longest name that the disk allows" with scenarios {
+  with_tool(() => {
+    name = "x".repeat(255 - "small.".size)
+    write_file("lib/a/originals/{name}", gradient(8, 4))
+    expect run_command(command).stdout.starts_with("switched a") and shown("a").has("small.{name}")
+  })
+}
+
 test "a run that can't start exits with 2" with scenarios {
   with_tool(() => {
     expect run_command(command)
