@@ -78,6 +78,23 @@ test "a thumbnail may have the longest name that the disk allows" with scenarios
   })
 }
 
+test "an album switches just if its thumbnails' own names fit" with scenarios {
+  with_tool(() => {
+    label = "s".repeat(each(1, 2, 100, 240))
+    name_bytes = each(250..=256)
+    stem = each("x", "é", ". ").repeat(2)
+
+    // The names differ only in their last byte.
+    for ending in ["1", "2"] {
+      padding = "x".repeat(name_bytes - label.size - stem.size - 3)
+      write_file("lib/a/originals/p{stem}{padding}{ending}", gradient(8, 4))
+    }
+
+    _ = run_command("lib --size {label}=1x1")
+    expect shown("a").size == (if name_bytes <= 255 { 2 } else { 0 }) and not has_staging("a")
+  })
+}
+
 test "a run that can't start exits with 2" with scenarios {
   with_tool(() => {
     expect run_command(command)
