@@ -56,4 +56,5 @@ SPEC.md is a short brief. These are the readings that were chosen, for the owner
   pixels are averages of the stored values, with no gamma correction.
 - A picture's sides are at most 16,777,216 and a thumbnail's at most 10,000. A PPM header has to end
   within 4,096 bytes, and nothing may follow the pixels.
-- A label has only ASCII letters, digits, `-` and `_`.
+- A label has only ASCII letters, digits, `-` and `_`. An album is kept if `LABEL.NAME` is too long a
+  name for the disk, which a dry run doesn't foresee.

@@ -138,5 +138,7 @@ fn Job.stage(self, album: io.Folder, picture: Picture) {
 
   recipes = @missing_of(picture)
   if recipes.is_empty() { return }
-  for i, file in picture.make(album, recipes) { staging.add(album, recipes[i].name, file) }
+  for i, file in picture.make(album, recipes) {
+    staging.add(album, recipes[i].name, file, picture.name)
+  }
 }

@@ -133,7 +133,7 @@ test "staged thumbnails are reused only if they're whole and still right" with s
     write_file("lib/a/focus.txt", "0 2 1.ppm")  // This moves the small crop, but not the wide one.
     write_file("lib/a/originals/2.ppm", gradient(8, 4, 2))  // This is the same picture again.
     write_file("lib/a/.thumbnails.staged/wide.3.ppm", "P6\n")
-    write_file("lib/a/.thumbnails.staged/.wide.3.ppm", "P6\n")
+    write_file("lib/a/.thumbnails.staged/.3.ppm", "P6\n")
     write_file("lib/a/.thumbnails.staged/retired.3.ppm", "P6\n")
 
     // The same album, converted from nothing, shows what's right.
@@ -238,7 +238,8 @@ fn run_with_meddling(meddle: concurrent fn()) -> CommandResult {
       1m,
       () => run_command(command),
       _ => {
-        is_due = files_in("lib/a/.thumbnails.staged").has(".wide.0.ppm")
+        staged = files_in("lib/a/.thumbnails.staged")
+        is_due = staged.has("small.0.ppm") and staged.has(".0.ppm")
         if is_due { meddle() }
         is_due
       },
@@ -554,7 +555,7 @@ test "the disk's free space is a limit too" with scenarios {
 test "space that a failed album was to free isn't spent" with scenarios {
   with_tool(() => {
     add_shrinking_albums()
-    main_host().edit_disk(disk => { disk.denied = ["lib/small/.thumbnails.staged/.wide.0.ppm"] })
+    main_host().edit_disk(disk => { disk.denied = ["lib/small/.thumbnails.staged/wide.0.ppm"] })
     before = files_in("lib")
     result = run_command("{command} --budget {106_712 + 12_394}")
     expect result.stdout.contains("access is denied\nkept large: it needs 28990 bytes of room")
@@ -687,7 +688,7 @@ test "room that a failed album was to take goes to another" with scenarios {
   with_tool(() => {
     add_album("a", 1)
     add_album("b", 1)  // The budget has room for only one of them.
-    main_host().edit_disk(disk => { disk.denied = ["lib/a/.thumbnails.staged/.wide.0.ppm"] })
+    main_host().edit_disk(disk => { disk.denied = ["lib/a/.thumbnails.staged/wide.0.ppm"] })
     result = run_command("{command} --budget 29000")
     expect result.stdout.starts_with("kept a") and result.stdout.contains("switched b")
   })
@@ -735,7 +736,7 @@ test "when an album fails to make room, two small ones still beat a large one" w
     add_album("large", 3, old_bytes: 0)       // This takes 4,258, and needs 28,990.
     add_album("small1", 1, old_bytes: 0)      // These take 4,150 each, and need 12,394.
     add_album("small2", 1, old_bytes: 0)
-    main_host().edit_disk(disk => { disk.denied = ["lib/fails/.thumbnails.staged/.wide.0.ppm"] })
+    main_host().edit_disk(disk => { disk.denied = ["lib/fails/.thumbnails.staged/wide.0.ppm"] })
     expect run_command("{command} --budget {41_014 + 4_258 + 2 * 4_150 + 29_000}").stdout
       .ends_with("2 switched, 0 up to date, 2 kept\n")
   })
@@ -926,7 +927,7 @@ test "room that an album fails to make isn't planned with" with scenarios {
       [shrinking] + growing.map(pictures => model.Album { ..shrinking, pictures, old_blocks: 0 })
     model.set_up(albums)
     budget = model.shown_bytes(albums) + each(6..=20) * 2048
-    main_host().edit_disk(disk => { disk.denied = ["lib/0/.thumbnails.staged/.wide.0.ppm"] })
+    main_host().edit_disk(disk => { disk.denied = ["lib/0/.thumbnails.staged/wide.0.ppm"] })
 
     // The run should do as well as one that knew from the start.
     albums[0].start = :unreadable

@@ -123,8 +123,9 @@ fn copy_permissions(from: OpenFile, to: OpenFile) -> Bool fails system.FsError {
   }
 }
 
-// A thumbnail gets its name only once its bytes are on the disk.
-pub fn add(album: io.Folder, name: Str, contents: [u8]) {
+// A thumbnail gets its name only once its bytes are on the disk. Until then it's named after its
+// picture, which is shorter, so a picture's thumbnails have to be added one at a time.
+pub fn add(album: io.Folder, name: Str, contents: [u8], picture_name: Str) {
   claim never uses files except [
     files.read,
     io.Folder.create_new,
@@ -142,7 +143,7 @@ pub fn add(album: io.Folder, name: Str, contents: [u8]) {
   claim before io.Folder.rename(_) { io.File.add returned _ and io.File.sync returned _ }
   claim if succeeds { io.Folder.rename(to: ".thumbnails.staged/{name}") returned _ }
 
-  draft = staged_path(".{name}")
+  draft = staged_path(".{picture_name}")
   predecessor = "{shown}/{name}"
   has_predecessor = album.stat(predecessor)?.kind == :file
   file = album.create_new(draft, replacing: if has_predecessor { predecessor } else { none })

@@ -8,8 +8,8 @@ test "names that only look like a way out are staged and removed" {
   album = io.Folder.open_to_edit("trip")
   name = each("...", "..a", "a..", `..\originals`)
   prepare(album)
-  add(album, name, "new")
-  add(album, "kept", "new")
+  add(album, name, "new", name)
+  add(album, "kept", "new", "kept")
   expect album.read(".thumbnails.staged/{name}") == "new".bytes
 
   clear(album, Set<Text>.of(["kept"]))
