@@ -18,3 +18,13 @@ convert 1 16777216 1 10000
 convert 10000 10000 1 1
 convert 1 1 10000 10000
 rm -r lib
+
+# Sparse files take no room, but these claim more bytes than can be counted. Only their album is kept.
+mkdir -p lib/huge/originals lib/huge/thumbnails lib/usual/originals
+(cd lib/huge/thumbnails && truncate -s 15T $(seq 4400))
+code=0
+"$PROGRAM" lib --size s=1x1 > out || code=$?
+rm -r lib
+test "$code" = 1
+grep -q '^kept huge' out
+grep -q '^switched usual' out
