@@ -28,6 +28,12 @@ fn folder_bytes(album: io.Folder, folder: Str) -> Size {
     return 0  // Its album has just been deleted.
   }
 
+  total_bytes(entries)
+}
+
+fn total_bytes(entries: [io.Entry]) -> Size {
+  claim never panics
+
   block + entries.sum(entry => file_bytes(entry.name, entry.stat.size))
 }
 
