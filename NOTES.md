@@ -30,7 +30,8 @@ SPEC.md is a short brief. These are the readings that were chosen, for the owner
 - Without `--budget`, only the disk's free space limits the run. K, M and G are powers of 1,024.
 - A file counts as its size rounded up to 4 KiB, plus a little for its name, and a folder as 4 KiB.
 - A library that's already over its budget switches nothing, since staging would take it further.
-- What a link leads to isn't counted toward the budget.
+- What a link leads to isn't counted toward the budget. A sparse file counts at its full size, and a
+  folder of over 64 PiB can't be measured.
 - An album is measured as the run starts, and again at its own turn. Thumbnails that the service
   adds to it at other times aren't counted until it's next measured.
 - The albums that grow are chosen once those that shrink have had their turns. If one that was chosen

@@ -28,13 +28,19 @@ fn folder_bytes(album: io.Folder, folder: Str) -> Size {
     return 0  // Its album has just been deleted.
   }
 
-  total_bytes(entries)
+  total_bytes(entries) else fail album.error(folder, :too_large)
 }
 
-fn total_bytes(entries: [io.Entry]) -> Size {
+// Returns none if it's too large to count, as sparse files can be.
+fn total_bytes(entries: [io.Entry]) -> Size? {
   claim never panics
 
-  block + entries.sum(entry => file_bytes(entry.name, entry.stat.size))
+  var total: Size = block
+  for entry in entries {
+    total = try Size.of(total + file_bytes(entry.name, try Size.of(entry.stat.size)))
+  }
+
+  total
 }
 
 // Returns none if the file system doesn't say.
@@ -49,7 +55,7 @@ fn free_bytes(folder: io.Folder) -> Int? {
 // What each album's thumbnails took when they were last measured.
 pub type Ledger {
   pub readonly budget: Size?,
-  albums: Map<Text, Size> = Map(),
+  albums: Map<Text, Int> = Map(),
   unmeasured: Set<Text> = Set(),
   pub readonly used: Int = 0,
 }
