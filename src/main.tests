@@ -479,6 +479,26 @@ test "a power cut doesn't make a reused thumbnail public again" with scenarios {
   })
 }
 
+test "permissions that a killed run set are durable once the next has switched" with scenarios {
+  set_time_limit(120s)
+  with_tool(() => {
+    add_album("a", 1)
+    stage_without_switching("a", command)
+    private = Access { mode: 0o700, user: 0, group: 0 }
+    private.give_to("lib/a/thumbnails/small.0.ppm")
+    io.sync_tree("lib")
+
+    operation = each(1..=250)
+    (_, killed) =
+      sim.pause_at_file_operation(operation, 1m, () => run_command(command), _ => kill())
+    if operation == 250 { expect killed is none }  // So no operation was left out.
+
+    expect run_command(command).exit_code == 0
+    main_host().edit_disk(disk => disk.restart(each(0..4)))
+    expect private.is_that_of("lib/a/thumbnails/small.0.ppm")
+  })
+}
+
 test "an album isn't switched if another program changed what was staged" with scenarios {
   set_time_limit(120s)
   with_tool(() => {
