@@ -115,7 +115,7 @@ pub fn Job.convert(self, album: io.Folder, formats: [Format]) {
   _ = cores.map(@pictures, picture => @stage(album, picture))
   names = @recipes().map(recipe => recipe.name)
   if Set.of(album.list_names(staging.staged)) != Set.of(names) { fail WronglyStaged {} }
-  for name in names { staging.match_thumbnail(album, name) }
+  for name in names { staging.match_thumbnail(album, name, @reusable.has(name)) }
   if pictures.read_all(album, formats) != @pictures { fail Changed {} }
   staging.switch(album)
 }

@@ -60,7 +60,7 @@ fn match_folder(album: io.Folder) {
 
 // Gives a staged thumbnail the permissions that the old one with its name has now. They may have
 // changed since it was made, even in an earlier run.
-pub fn match_thumbnail(album: io.Folder, name: Str) {
+pub fn match_thumbnail(album: io.Folder, name: Str, is_reused: Bool) {
   claim never uses files except [files.read, copy_permissions, io.File.sync]
   claim before copy_permissions(_, to) {
     any io.Folder.open(folder, path) returned opened {
@@ -81,7 +81,8 @@ pub fn match_thumbnail(album: io.Folder, name: Str) {
     fail album.error(predecessor, reason)
   }
 
-  if has_changed { to.sync() }
+  // A killed run may have set them without syncing them.
+  if has_changed or is_reused { to.sync() }
 }
 
 // Returns whether `to` has changed. It gets the owner too, if this user may give it away.

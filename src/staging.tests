@@ -24,6 +24,6 @@ test "permissions aren't set on a staged file that's also an original" {
   prepare(album)
   file_details.make_hard_link_in(album, "originals/a.ppm", ".thumbnails.staged/s.a.ppm")
 
-  expect match_thumbnail(album, "s.a.ppm") fails io.Error { reason: :link, .. }
+  expect match_thumbnail(album, "s.a.ppm", is_reused: true) fails io.Error { reason: :link, .. }
   expect file_details.metadata_in(album, "originals/a.ppm")?.mode == 0o644
 }
