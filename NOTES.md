@@ -3,6 +3,22 @@
 ## Open questions
 SPEC.md is a short brief. These are the readings that were chosen, for the owner to confirm.
 
+- **Should an album that gets an upload during staging be tried again at once?** Today it's kept,
+  and albums that grow may then spend the room that it needed. In a trial, one upload left three of
+  four albums unable to switch at that budget in any later run, though all four had fitted. Trying
+  again would mostly avoid that, but a busy album would hold up the run.
+- **Can the service pause its uploads during a run, or share a lock for each album?** Without that,
+  two gaps stay open. Thumbnails that it adds to other albums aren't counted, so staging can go over
+  the budget by that much, despite rule 4. And a picture that arrives during the last check loses
+  the thumbnail that the service made for it, until the next run. Measuring every album before every
+  turn would narrow the first, at a cost that grows with the square of the number of albums.
+- **Should a thumbnail with a new label be as private as its picture's old ones?** Today it has no
+  old file to copy, so it can be readable by all where they weren't. Only its folder protects it.
+  It could take the original's permissions instead, if the service can read those.
+- **Should an album with no pictures lose its old thumbnails?** Today it gets an empty
+  `thumbnails/`, even if `originals/` is only empty because a disk isn't mounted. It could be kept.
+- **Should some of the disk be left for the service?** Today staging may take all that's free,
+  unless `--budget` stops it first.
 - **What does the space budget measure?** It caps all the library's thumbnails together, shown and
   staged. It isn't "this much more than now", since each restart would then get a new allowance and
   forget the space that the killed run had freed.
@@ -34,22 +50,22 @@ SPEC.md is a short brief. These are the readings that were chosen, for the owner
   folder of over 64 PiB can't be measured.
 - An album is measured as the run starts, and again at its own turn. Thumbnails that the service
   adds to it at other times aren't counted until it's next measured.
-- The albums that grow are chosen once those that shrink have had their turns. If one that was chosen
-  then fails, its room goes to whichever others still fit.
+- The albums that grow are chosen once those that shrink have had their turns. If one that was
+  chosen then fails, its room goes to whichever others still fit.
 - The plan assumes that the library is on one disk. Each album's own disk is checked at its turn.
 - Every folder in the library is an album, and one without `originals/` is reported as kept.
 - Albums and originals whose names begin with a dot are ignored. Anything else in `originals/` has
-  to be a picture. No link inside the library is followed, so such an album or picture is unreadable.
-- An album with no pictures gets an empty `thumbnails/`.
+  to be a picture. No link inside the library is followed, so such an album or picture is
+  unreadable.
 - An album is staged whole even if just one picture has changed since it was last switched.
 - An album whose pictures or focal points change while it's being staged is kept until the next run.
   New permissions or a new hard link count as a change to a picture. An album is also kept if its
   staging folder has lost a file or gained one.
 - What was staged for an album that ends up kept is removed. So is all that a killed run staged, if
   more albums can switch without it.
-- A new `thumbnails/` has the permissions that the old one has when the staging ends, and a thumbnail
-  has those of the old one with its name. That's the mode, group and ACLs, and under root the owner.
-  If there's no old one, it gets what any new file there would.
+- A new `thumbnails/` has the permissions that the old one has when the staging ends, and a
+  thumbnail has those of the old one with its name. That's the mode, group and ACLs, and under root
+  the owner. If there's no old one, it gets what any new file there would.
 - An album is kept if the user who runs the converter can't read those permissions, or can't keep a
   group that matters to them. So is one whose `thumbnails/` is sticky and open to all, like /tmp, if
   a thumbnail that's to be replaced there is a stranger's.
@@ -57,5 +73,5 @@ SPEC.md is a short brief. These are the readings that were chosen, for the owner
   pixels are averages of the stored values, with no gamma correction.
 - A picture's sides are at most 16,777,216 and a thumbnail's at most 10,000. A PPM header has to end
   within 4,096 bytes, and nothing may follow the pixels.
-- A label has only ASCII letters, digits, `-` and `_`. An album is kept if `LABEL.NAME` is too long a
-  name for the disk, which a dry run doesn't foresee.
+- A label has only ASCII letters, digits, `-` and `_`. An album is kept if `LABEL.NAME` is too long
+  a name for the disk, which a dry run doesn't foresee.

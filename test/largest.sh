@@ -19,7 +19,7 @@ convert 10000 10000 1 1
 convert 1 1 10000 10000
 rm -r lib
 
-# Sparse files take no room, but these claim more bytes than can be counted. Only their album is kept.
+# These sparse files claim more bytes than can be counted. Only their own album is kept.
 mkdir -p lib/huge/originals lib/huge/thumbnails lib/usual/originals
 (cd lib/huge/thumbnails && truncate -s 15T $(seq 4400))
 code=0
