@@ -499,6 +499,17 @@ test "permissions that a killed run set are durable once the next has switched" 
   })
 }
 
+test "a private picture stays private under a new label" with scenarios {
+  with_tool(() => {
+    add_album("a", 1)
+    file_details.chown("lib/a/thumbnails/small.0.ppm", 1, 1)
+    file_details.chmod("lib/a/thumbnails/small.0.ppm", 0o600)
+    expect run_command("lib --size card=2x2").exit_code == 0
+    card = file_details.metadata("lib/a/thumbnails/card.0.ppm", false) else panic("it's there")
+    expect (card.mode, card.user, card.group) == (0o600, 1, 1)
+  })
+}
+
 test "an album isn't switched if another program changed what was staged" with scenarios {
   set_time_limit(120s)
   with_tool(() => {
