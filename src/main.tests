@@ -510,6 +510,142 @@ test "a private picture stays private under a new label" with scenarios {
   })
 }
 
+fn add_old_thumbnail(name: Str, access: Access) {
+  write_file("lib/a/thumbnails/{name}", "old")
+  access.give_to("lib/a/thumbnails/{name}") catch e { panic("{e}") }
+}
+
+test "a new label gets what all its picture's old thumbnails allow when the staging ends" (
+  first: Access,
+  second_mode: Mode,
+  other_picture: Access,
+  operation: Operation,
+  is_killed: Bool,
+) with scenarios {
+  set_time_limit(120s)
+  with_tool(() => {
+    add_album("a", 1)
+    before = shown("a")
+    (_, was_set) = sim.pause_at_file_operation(
+      operation,
+      1m,
+      () => run_command(command),
+      _ => {
+        if shown("a") != before { return false }
+        is_staged = files_in("lib/a/.thumbnails.staged").has("wide.0.ppm")
+        if is_killed { kill() } else if is_staged { return false }
+        add_old_thumbnail("small.0.ppm", first)
+        add_old_thumbnail("Big-2_x.0.ppm", Access { ..first, mode: second_mode })
+        for name in ["s.x.0.ppm", "s+.0.ppm", ".0.ppm", "0.ppm", "s.0.ppm.bak"] {
+          add_old_thumbnail(name, other_picture)
+        }
+
+        true
+      },
+    )
+
+    if was_set != true { return }
+    if is_killed { expect run_command(command).exit_code == 0 }
+    common = Access { ..first, mode: first.mode & second_mode }
+    expect common.is_that_of("lib/a/thumbnails/wide.0.ppm")
+    expect first.is_that_of("lib/a/thumbnails/small.0.ppm")
+  })
+}
+
+// This goes for staged files and drafts too, since others can open those.
+fn is_every_thumbnail_private() -> Bool {
+  album = io.Folder.open_to_read("lib/a")
+  files_in("lib/a").all((path, _) => {
+    path.starts_with("originals/")
+      or (file_details.metadata_in(album, path) is some(found) and found.mode & 0o077 == 0)
+  })
+}
+
+test "a private picture is private at every moment, with an old or a new label" with scenarios {
+  set_time_limit(120s)
+  with_tool(() => {
+    add_album("a", 1)
+    add_old_thumbnail("small.0.ppm", Access { mode: 0o700, user: 1, group: 1 })
+    add_old_thumbnail("big.0.ppm", Access { mode: 0o700, user: each(1, 2), group: 1 })
+    operation = each(1..=250)
+    (_, killed) =
+      sim.pause_at_file_operation(operation, 1m, () => run_command(command), _ => kill())
+    if operation == 250 { expect killed is none }  // So no operation was left out.
+
+    expect is_every_thumbnail_private()
+  })
+}
+
+test "whatever fails, a private picture stays private under a new label" with scenarios {
+  set_time_limit(120s)
+  with_tool(() => {
+    add_album("a", 1)
+    add_old_thumbnail("small.0.ppm", Access { mode: 0o700, user: 1, group: 1 })
+    io.sync_tree("lib")
+
+    _ = simulate(() => run_command("lib --size card=2x2"))
+    power_loss()
+    expect is_every_thumbnail_private()
+  })
+}
+
+test "old thumbnails with different owners or groups keep an album just for a new label"
+    with scenarios {
+  with_tool(() => {
+    add_album("a", 1)
+    (user, group) = each((1, 0), (0, 1))
+    add_old_thumbnail(each("big.0.ppm", "tiny.0.ppm"), Access { mode: 0o644, user, group })
+    before = files_in("lib")
+    expect run_command(command) == CommandResult {
+      exit_code: 1,
+      stdout: "kept a: the old thumbnails of 0.ppm have different permissions\n"
+        + "0 switched, 0 up to date, 1 kept\n",
+    }
+
+    expect files_in("lib") == before and not has_staging("a")
+    expect run_command("lib --size small=2x2").exit_code == 0
+  })
+}
+
+test "a link or a folder is no old thumbnail, even if it has the new label" with scenarios {
+  with_tool(() => {
+    add_album("a", 2)
+    private = Access { mode: 0o700, user: 1, group: 1 }
+    add_old_thumbnail("small.0.ppm", private)
+    remove_file("lib/a/thumbnails/small.1.ppm")
+    (label, is_link) = (each("wide", "other"), each(false, true))
+    for i in 0..2 {
+      path: Path = "lib/a/thumbnails/{label}.{i}.ppm"
+      if is_link { file_details.make_symlink("small.0.ppm", path) } else { io.make_folders(path) }
+    }
+
+    expect run_command(command).exit_code == 0
+    expect private.is_that_of("lib/a/thumbnails/wide.0.ppm")
+    expect file_details.metadata("lib/a/thumbnails/wide.1.ppm", false)?.mode == 0o644
+  })
+}
+
+test "a new label needs the old group just if the bits that it gets single that out"
+    with scenarios {
+  with_tool(() => {
+    add_album("a", 1)
+    modes = [each(0o644, 0o660, 0o600), each(0o644, 0o660, 0o600)]
+    for i, name in ["small.0.ppm", "tiny.0.ppm"] {
+      add_old_thumbnail(name, Access { mode: modes[i], user: 1, group: 1 })
+    }
+
+    file_details.chown("lib/a/thumbnails", 2, 2)
+    main_host().edit_disk(disk => {
+      disk.user = 2
+      disk.group = 2
+    })
+
+    needs_group = modes.has(0o660) and not modes.has(0o600)
+    expect run_command("lib --size card=2x2").stdout
+      .starts_with(if needs_group { "kept a" } else { "switched a" })
+  })
+}
+
 test "an album isn't switched if another program changed what was staged" with scenarios {
   set_time_limit(120s)
   with_tool(() => {
