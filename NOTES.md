@@ -12,9 +12,6 @@ SPEC.md is a short brief. These are the readings that were chosen, for the owner
   the budget by that much, despite rule 4. And a picture that arrives during the last check loses
   the thumbnail that the service made for it, until the next run. Measuring every album before every
   turn would narrow the first, at a cost that grows with the square of the number of albums.
-- **Should a thumbnail with a new label be as private as its picture's old ones?** Today it has no
-  old file to copy, so it can be readable by all where they weren't. Only its folder protects it.
-  It could take the original's permissions instead, if the service can read those.
 - **Should an album with no pictures lose its old thumbnails?** Today it gets an empty
   `thumbnails/`, even if `originals/` is only empty because a disk isn't mounted. It could be kept.
 - **Should some of the disk be left for the service?** Today staging may take all that's free,
@@ -41,6 +38,7 @@ SPEC.md is a short brief. These are the readings that were chosen, for the owner
 6. After a kill, a finished thumbnail is reused if its source and crop are unchanged, and never
    otherwise.
 7. Space that one album frees is used to make room for another.
+8. A picture whose old thumbnails were all private stays private, whatever its new ones are called.
 
 ## Other rules
 - Without `--budget`, only the disk's free space limits the run. K, M and G are powers of 1,024.
@@ -65,10 +63,17 @@ SPEC.md is a short brief. These are the readings that were chosen, for the owner
   more albums can switch without it.
 - A new `thumbnails/` has the permissions that the old one has when the staging ends, and a
   thumbnail has those of the old one with its name. That's the mode, group and ACLs, and under root
-  the owner. If there's no old one, it gets what any new file there would.
+  the owner.
+- A thumbnail with no old regular file of its name gets the permissions of its picture's old
+  thumbnails, as they are when the staging ends. Those are the regular files named `LABEL.NAME`, for
+  any valid label. It gets the bits of the mode that they all have. If they differ in owner, group
+  or ACL, the album is kept, which a dry run doesn't foresee. What `chmod` changes in an ACL counts
+  as the mode. If the picture has no old thumbnails, it gets what any new file there would.
+- A staged thumbnail has those permissions from the start, and keeps them if the old thumbnails are
+  removed before the switch.
 - An album is kept if the user who runs the converter can't read those permissions, or can't keep a
   group that matters to them. So is one whose `thumbnails/` is sticky and open to all, like /tmp, if
-  a thumbnail that's to be replaced there is a stranger's.
+  a thumbnail there with a new one's name is a stranger's.
 - A thumbnail is always exactly the size that was asked for, so a small picture is enlarged. Its
   pixels are averages of the stored values, with no gamma correction.
 - A picture's sides are at most 16,777,216 and a thumbnail's at most 10,000. A PPM header has to end

@@ -3,6 +3,7 @@ import cores
 import io
 import ./pictures { Picture }
 import ./plan { Cost }
+import ./predecessors { Predecessors }
 import ./space { Usage }
 import ./staging
 import ./style { Format }
@@ -112,15 +113,26 @@ pub fn Job.convert(self, album: io.Folder, formats: [Format]) {
   }
 
   staging.prepare(album)
-  _ = cores.map(@pictures, picture => @stage(album, picture))
+  listing = predecessors.list(album)
+  _ = cores.map(@pictures, picture => @stage(album, picture, listing.for_picture(picture.name)))
   names = @recipes().map(recipe => recipe.name)
   if Set.of(album.list_names(staging.staged)) != Set.of(names) { fail WronglyStaged {} }
-  for name in names { staging.match_thumbnail(album, name, @reusable.has(name)) }
+  @match_permissions(album)
   if pictures.read_all(album, formats) != @pictures { fail Changed {} }
   staging.switch(album)
 }
 
-fn Job.stage(self, album: io.Folder, picture: Picture) {
+fn Job.match_permissions(self, album: io.Folder) {
+  listing = predecessors.list(album)
+  for picture in @pictures {
+    older = listing.for_picture(picture.name)
+    for recipe in picture.recipes {
+      staging.match_thumbnail(album, recipe.name, older, @reusable.has(recipe.name))
+    }
+  }
+}
+
+fn Job.stage(self, album: io.Folder, picture: Picture, older: Predecessors) {
   claim if succeeds {
     every recipe in picture.recipes {
       @reusable.has(recipe.name) or staging.add(name: recipe.name) returned _
@@ -138,7 +150,5 @@ fn Job.stage(self, album: io.Folder, picture: Picture) {
 
   recipes = @missing_of(picture)
   if recipes.is_empty() { return }
-  for i, file in picture.make(album, recipes) {
-    staging.add(album, recipes[i].name, file, picture.name)
-  }
+  for i, file in picture.make(album, recipes) { staging.add(album, recipes[i].name, file, older) }
 }

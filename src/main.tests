@@ -209,10 +209,10 @@ test "after a kill at any point, all that was finished is reused" with scenarios
   with_tool(() => {
     new = add_album_to_disturb("a", 2)
     before = shown("a")
-    operation = each(1..=250)
+    operation = each(1..=300)
     (_, killed) =
       sim.pause_at_file_operation(operation, 1m, () => run_command(command), _ => kill())
-    if operation == 250 { expect killed is none }  // So no operation was left out.
+    if operation == 300 { expect killed is none }  // So no operation was left out.
 
     expect shown("a") == new or shown("a") == before
     finished = files_in("lib/a/.thumbnails.staged").count((name, _) => new.has(name))
@@ -885,7 +885,7 @@ test "room goes to another album whenever the disk fills too far for the first" 
     add_album("a", 3)  // This needs 28,990 bytes, and is preferred because it grows less.
     add_album("b", 2, old_bytes: 0)  // This needs 20,692.
     main_host().edit_disk(disk => { disk.free_bytes = 29_000 })
-    operation = each(1..=250)
+    operation = each(1..=350)
     (result, _) = sim.pause_at_file_operation(
       operation,
       1m,
@@ -926,7 +926,7 @@ test "an album that uploads put off still reuses what a killed run staged" with 
     stage_without_switching("a", command)
     add_album("b", 1, old_bytes: 36_864)  // This takes 41,014, and needs 12,394.
     (result, were_uploaded) = sim.pause_at_file_operation(
-      each(1..=250),
+      each(1..=300),
       1m,
       () => run_command("{command} --budget {8_246 + 12_394 + 41_014 + 12_394}"),
       _ => for i in 1..=2 { write_file("lib/a/originals/{i}.ppm", gradient(8, 4)) },

@@ -5,6 +5,7 @@ import io
 import system { OpenFile }
 import unix { FileControl }
 import ./permissions
+import ./predecessors { Predecessors, Template }
 
 pub const shown = "thumbnails"
 
@@ -58,9 +59,10 @@ fn match_folder(album: io.Folder) {
   _ = copy_permissions(from.handle, to.handle) catch reason { fail album.error(shown, reason) }
 }
 
-// Gives a staged thumbnail the permissions that the old one with its name has now. They may have
-// changed since it was made, even in an earlier run.
-pub fn match_thumbnail(album: io.Folder, name: Str, is_reused: Bool) {
+// Gives a staged thumbnail the permissions that the old one with its name has now, or else those
+// that its picture's old ones share. They may have changed since it was made, even in an earlier
+// run.
+pub fn match_thumbnail(album: io.Folder, name: Str, older: Predecessors, is_reused: Bool) {
   claim never uses files except [files.read, copy_permissions, io.File.sync]
   claim before copy_permissions(_, to) {
     any io.Folder.open(folder, path) returned opened {
@@ -70,23 +72,24 @@ pub fn match_thumbnail(album: io.Folder, name: Str, is_reused: Bool) {
 
   claim if succeeds { copy_permissions never failed }
 
-  predecessor = "{shown}/{name}"
-  from = album.open(predecessor) catch e {
-    if e.reason is :missing | :link | :is_folder | :not_file { return }
-    fail e
-  }
-
+  from = predecessors.named(album, name) else older.in_common(album) else return
   to = album.open(staged_path(name))
-  has_changed = copy_permissions(from.handle, to.handle) catch reason {
-    fail album.error(predecessor, reason)
-  }
+  has_changed = apply_template(from, to)
 
   // A killed run may have set them without syncing them.
   if has_changed or is_reused { to.sync() }
 }
 
-// Returns whether `to` has changed. It gets the owner too, if this user may give it away.
-fn copy_permissions(from: OpenFile, to: OpenFile) -> Bool fails system.FsError {
+// Returns whether `to` has changed.
+fn apply_template(from: Template, to: io.File) -> Bool {
+  copy_permissions(from.file.handle, to.handle, mask: from.permissions.mode) catch reason {
+    fail from.file.error(reason)
+  }
+}
+
+// Returns whether `to` has changed. It gets the bits of the mode that are in `mask`, and the owner
+// too, if this user may give it away.
+fn copy_permissions(from: OpenFile, to: OpenFile, mask: Int = 0o7777) -> Bool fails system.FsError {
   claim never uses files except [
     files.read,
     file_details.copy_permissions,
@@ -102,7 +105,8 @@ fn copy_permissions(from: OpenFile, to: OpenFile) -> Bool fails system.FsError {
   claim if succeeds { file_details.copy_permissions never returned false }
 
   {
-    wanted = permissions.of(from)
+    var wanted = permissions.of(from)
+    wanted.mode &= mask
     had = permissions.of(to)
     if had == wanted { return false }
 
@@ -111,7 +115,7 @@ fn copy_permissions(from: OpenFile, to: OpenFile) -> Bool fails system.FsError {
     if details.kind is :file and details.links > 1 { fail system.FsError.link }
 
     // The library's call leaves out the set-group-ID and sticky bits, and the default ACL.
-    if not file_details.copy_permissions(from, to) { fail system.FsError.denied }
+    if not file_details.copy_permissions(from, to, mask & 0o777) { fail system.FsError.denied }
     if wanted.mode > 0o777 { file_details.set_metadata(to, mode: wanted.mode) }
     if had.default_acl != wanted.default_acl {
       outcome = FileControl.set_attribute(to, permissions.default_acl_name, wanted.default_acl)
@@ -126,10 +130,10 @@ fn copy_permissions(from: OpenFile, to: OpenFile) -> Bool fails system.FsError {
 
 // A thumbnail gets its name only once its bytes are on the disk. Until then it's named after its
 // picture, which is shorter, so a picture's thumbnails have to be added one at a time.
-pub fn add(album: io.Folder, name: Str, contents: [u8], picture_name: Str) {
+pub fn add(album: io.Folder, name: Str, contents: [u8], older: Predecessors) {
   claim never uses files except [
     files.read,
-    io.Folder.create_new,
+    create_draft,
     io.File.add,
     io.File.sync,
     io.File.close,
@@ -144,14 +148,35 @@ pub fn add(album: io.Folder, name: Str, contents: [u8], picture_name: Str) {
   claim before io.Folder.rename(_) { io.File.add returned _ and io.File.sync returned _ }
   claim if succeeds { io.Folder.rename(to: ".thumbnails.staged/{name}") returned _ }
 
-  draft = staged_path(".{picture_name}")
-  predecessor = "{shown}/{name}"
-  has_predecessor = album.stat(predecessor)?.kind == :file
-  file = album.create_new(draft, replacing: if has_predecessor { predecessor } else { none })
+  draft = staged_path(".{older.picture}")
+  file = create_draft(album, draft, name, older)
   file.add(contents)
   file.sync()
   file.close()
   album.rename(draft, staged_path(name), durable: false)
+}
+
+// Others can open a staged file, so it's as private as its predecessors before it has any pixels.
+fn create_draft(album: io.Folder, draft: Str, name: Str, older: Predecessors) -> io.File {
+  claim never uses files except [files.read, io.Folder.create_new, copy_permissions]
+  claim before copy_permissions(_, to) {
+    any io.Folder.create_new returned created { identical(created.handle, to) }
+  }
+
+  claim if succeeds { copy_permissions never failed }
+
+  namesake = "{shown}/{name}"
+  if album.stat(namesake)?.kind == :file { return album.create_new(draft, replacing: namesake) }
+
+  // They only have to agree when the staging ends. Until then, nobody else is let in.
+  common = older.in_common(album) catch predecessors.Disagreement(_) {
+    return album.create_new(draft, replacing: none, mode: 0o600)
+  }
+
+  from = common else return album.create_new(draft, replacing: none)
+  file = album.create_new(draft, replacing: none, mode: 0o600)
+  _ = apply_template(from, file)
+  file
 }
 
 // Shows the staged thumbnails. The `clear` that follows makes that durable.

@@ -8,8 +8,8 @@ test "names that only look like a way out are staged and removed" {
   album = io.Folder.open_to_edit("trip")
   name = each("...", "..a", "a..", `..\originals`)
   prepare(album)
-  add(album, name, "new", name)
-  add(album, "kept", "new", "kept")
+  add(album, name, "new", Predecessors { picture: name })
+  add(album, "kept", "new", Predecessors { picture: "kept" })
   expect album.read(".thumbnails.staged/{name}") == "new".bytes
 
   clear(album, Set<Text>.of(["kept"]))
@@ -24,6 +24,11 @@ test "permissions aren't set on a staged file that's also an original" {
   prepare(album)
   file_details.make_hard_link_in(album, "originals/a.ppm", ".thumbnails.staged/s.a.ppm")
 
-  expect match_thumbnail(album, "s.a.ppm", is_reused: true) fails io.Error { reason: :link, .. }
+  older = Predecessors { picture: "a.ppm", names: ["s.a.ppm"] }
+  expect match_thumbnail(album, "s.a.ppm", older, is_reused: true) fails io.Error {
+    reason: :link,
+    ..,
+  }
+
   expect file_details.metadata_in(album, "originals/a.ppm")?.mode == 0o644
 }

@@ -7,6 +7,10 @@ pub const max_side = 10_000
 // A label has no dot, so two thumbnails never have the same name.
 const label_bytes = ascii_set_where(c => c is 'a'..='z' | 'A'..='Z' | '0'..='9' | '-' | '_')
 
+fn is_label(text: Str) -> Bool {
+  not text.is_empty() and text.skip(0, label_bytes) == text.size
+}
+
 pub type Format { pub readonly label: Text, pub readonly extent: Extent }
 
 pub Format is Shown, FromText {
@@ -16,7 +20,7 @@ pub Format is Shown, FromText {
 
   fn read(text: Str) -> Format? {
     (label, size) = text.cut('=')
-    if label.is_empty() or label.skip(0, label_bytes) < label.size { return none }
+    if not is_label(label) { return none }
     (width, height) = (try size).cut('x')
     extent = Extent { width: try parse_side(width), height: try parse_side(try height) }
     Format { label, extent }
@@ -29,6 +33,12 @@ fn parse_side(digits: Str) -> geometry.Side? {
 }
 
 pub fn Format.thumbnail_name(self, picture_name: Str) -> Text { "{@label}.{picture_name}" }
+
+// Returns the NAME in LABEL.NAME, for any label.
+pub fn picture_of(thumbnail_name: Str) -> Str? {
+  (label, picture_name) = thumbnail_name.cut('.')
+  if is_label(label) { picture_name } else { none }
+}
 
 pub fn has_distinct_labels(formats: [Format]) -> Bool {
   formats.all(format => formats.count(other => other.label == format.label) == 1)
