@@ -48,6 +48,39 @@ test "an album with an unreadable picture is kept, and the others go on" with sc
   })
 }
 
+test "an album with thumbnails but no pictures is kept, and its space counts" with scenarios {
+  with_tool(() => {
+    write_file("lib/a/originals/.keep", "")
+    write_file("lib/a/thumbnails/s.p.ppm", "old")
+    write_file("lib/b/originals/p.ppm", gradient(2, 2))
+    before = files_in("lib/a")
+
+    expect run_command("lib --size s=2x2 --dry-run") == CommandResult {
+      exit_code: 1,
+      stdout: "would keep a: it has thumbnails but no pictures\n"
+        + "thumbnails take 8238 bytes now\n"
+        + "would switch b: it needs 8238 bytes of room, and frees 0\n"
+        + "dry run: 1 switched, 0 up to date, 1 kept\n",
+    }
+
+    expect run_command("lib --size s=2x2 --budget 16475") == CommandResult {
+      exit_code: 1,
+      stdout: "kept a: it has thumbnails but no pictures\n"
+        + "kept b: it needs 8238 bytes of room, and 8237 are left\n"
+        + "0 switched, 0 up to date, 2 kept\n",
+    }
+
+    expect run_command("lib --size s=2x2 --budget 16476") == CommandResult {
+      exit_code: 1,
+      stdout: "kept a: it has thumbnails but no pictures\n"
+        + "switched b: 1 made, 0 reused\n"
+        + "1 switched, 0 up to date, 1 kept\n",
+    }
+
+    expect files_in("lib/a") == before
+  })
+}
+
 test "a disk that can't swap two folders keeps the old thumbnails" with scenarios {
   with_tool(() => {
     add_album("a", 1)
