@@ -81,6 +81,52 @@ test "an album with thumbnails but no pictures is kept, and its space counts" wi
   })
 }
 
+type Leftover = nothing | empty_thumbnails | file | hidden_file | folder | link
+
+test "an album with no pictures is kept just if anything is in thumbnails/" with scenarios {
+  with_tool(() => {
+    add_album("a", 0)
+    if each(false, true) { write_file("lib/a/originals/.keep", "") }
+    if each(false, true) { write_file("lib/a/.thumbnails.staged/small.0.ppm", "new") }
+    leftover = each(Leftover.all)
+    if leftover is not :nothing { io.make_folders("lib/a/thumbnails") }
+    match leftover {
+      :nothing | :empty_thumbnails => {}
+      :file => write_file("lib/a/thumbnails/x", "")
+      :hidden_file => write_file("lib/a/thumbnails/.x", "old")
+      :folder => io.make_folders("lib/a/thumbnails/x")
+      :link => file_details.make_symlink("nowhere", "lib/a/thumbnails/x")
+    }
+
+    (line, entries) = match leftover {
+      :nothing => ("switched a: 0 made, 0 reused\n1 switched, 0 up to date, 0 kept\n", 0)
+      :empty_thumbnails => ("0 switched, 1 up to date, 0 kept\n", 0)
+      else => ("kept a: it has thumbnails but no pictures\n", 1)
+    }
+
+    expect run_command(command).stdout.starts_with(line)
+    expect io.list_names("lib/a/thumbnails").size == entries and not has_staging("a")
+  })
+}
+
+test "whenever an album is left with no pictures, it still shows thumbnails" with scenarios {
+  set_time_limit(120s)
+  with_tool(() => {
+    add_album("a", 1)
+    before = shown("a")
+    operation = each(1..=250)
+    (_, removed) = sim.pause_at_file_operation(
+      operation,
+      1m,
+      () => run_command(command),
+      _ => remove_file("lib/a/originals/0.ppm"),
+    )
+    if operation == 250 { expect removed is none }  // So no operation was left out.
+
+    expect shown("a") == before or shown("a").keys().sorted() == ["small.0.ppm", "wide.0.ppm"]
+  })
+}
+
 test "a disk that can't swap two folders keeps the old thumbnails" with scenarios {
   with_tool(() => {
     add_album("a", 1)
