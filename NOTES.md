@@ -12,8 +12,6 @@ SPEC.md is a short brief. These are the readings that were chosen, for the owner
   the budget by that much, despite rule 4. And a picture that arrives during the last check loses
   the thumbnail that the service made for it, until the next run. Measuring every album before every
   turn would narrow the first, at a cost that grows with the square of the number of albums.
-- **Should an album with no pictures lose its old thumbnails?** Today it gets an empty
-  `thumbnails/`, even if `originals/` is only empty because a disk isn't mounted. It could be kept.
 - **Should some of the disk be left for the service?** Today staging may take all that's free,
   unless `--budget` stops it first.
 - **What does the space budget measure?** It caps all the library's thumbnails together, shown and
@@ -55,6 +53,8 @@ SPEC.md is a short brief. These are the readings that were chosen, for the owner
 - Albums and originals whose names begin with a dot are ignored. Anything else in `originals/` has
   to be a picture. No link inside the library is followed, so such an album or picture is
   unreadable.
+- An album with no pictures and anything in `thumbnails/` is treated like one with an unreadable
+  picture, since its originals may not be mounted. One with neither gets an empty `thumbnails/`.
 - An album is staged whole even if just one picture has changed since it was last switched.
 - An album whose pictures or focal points change while it's being staged is kept until the next run.
   New permissions or a new hard link count as a change to a picture. An album is also kept if its

@@ -23,6 +23,24 @@ pub WronglyStaged is Shown {
   fn text(self) -> LogLine { "its staging folder doesn't hold exactly its new thumbnails" }
 }
 
+// Its originals may just not be mounted.
+pub data NoPictures {}
+
+pub NoPictures is Shown {
+  fn text(self) -> LogLine { "it has thumbnails but no pictures" }
+}
+
+fn read_pictures(album: io.Folder, formats: [Format]) -> List<Picture> {
+  all = pictures.read_all(album, formats)
+  if all.is_empty()
+      and album.exists(staging.shown)
+      and not album.list_names(staging.shown).is_empty() {
+    fail NoPictures {}
+  }
+
+  all
+}
+
 // What it takes to switch an album.
 pub type Job {
   pictures: List<Picture>,
@@ -39,7 +57,7 @@ pub fn job_for(album: io.Folder, formats: [Format]) -> Job? {
       and identical(finished, job.reusable)
   }
 
-  all = pictures.read_all(album, formats)
+  all = read_pictures(album, formats)
   if is_up_to_date(album, all) { return none }
   Job { pictures: all, reusable: finished_in(album, staging.staged, all) }
 }
@@ -118,7 +136,7 @@ pub fn Job.convert(self, album: io.Folder, formats: [Format]) {
   names = @recipes().map(recipe => recipe.name)
   if Set.of(album.list_names(staging.staged)) != Set.of(names) { fail WronglyStaged {} }
   @match_permissions(album)
-  if pictures.read_all(album, formats) != @pictures { fail Changed {} }
+  if read_pictures(album, formats) != @pictures { fail Changed {} }
   staging.switch(album)
 }
 

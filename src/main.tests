@@ -364,9 +364,13 @@ test "thumbnails that go stale during staging aren't shown" with scenarios {
       }
     })
 
-    expect result.stdout.starts_with("kept a: it changed while it was being converted")
     expect shown("a") == Map.of_pairs([("small.0.ppm", copy "ooo".bytes)]) and not has_staging("a")
-    expect run_command(command).stdout.starts_with("switched a")
+    if meddling is :drop_picture {
+      expect result.stdout.starts_with("kept a: it has thumbnails but no pictures")
+    } else {
+      expect result.stdout.starts_with("kept a: it changed while it was being converted")
+      expect run_command(command).stdout.starts_with("switched a")
+    }
   })
 }
 
