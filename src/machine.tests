@@ -1,5 +1,8 @@
 // Helpers that set up and inspect a library, called lib, on a simulated machine.
-import server/scenarios { main_host, remove_file, run_command, write_file }
+import tasks
+import server/scenarios {
+  CommandResult, main_host, remove_file, run_command, start_command, write_file,
+}
 import ./samples { gradient }
 
 pub type Files = Map<Text, List<u8>>
@@ -41,4 +44,21 @@ pub fn stage_without_switching(album: Str, command: Str) {
   }
 
   for name, contents in before { write_file("lib/{album}/thumbnails/{name}", contents) }
+}
+
+// Runs a command, and calls `serve` often enough meanwhile that it sees every draft.
+pub fn run_beside_service(command: Str, serve: fn()) -> CommandResult {
+  process = start_command(command)
+  loop {
+    if process.exit_code() is some(exit_code) {
+      return CommandResult { exit_code, stdout: process.stdout(), stderr: process.stderr() }
+    }
+
+    serve()
+    _ = tasks.sleep(100us)
+  }
+}
+
+pub fn is_drafting(album: Str, picture: Str) -> Bool {
+  main_host().edit_disk(disk => disk.files.has("lib/{album}/.thumbnails.staged/.{picture}"))
 }

@@ -6,7 +6,9 @@ import server/scenarios {
   CommandResult, check_concurrent, kill, main_host, power_loss, remove_file, run_command,
   write_file,
 }
-import ./machine { add_album, files_in, has_staging, shown, stage_without_switching }
+import ./machine {
+  add_album, files_in, has_staging, is_drafting, run_beside_service, shown, stage_without_switching,
+}
 import ./model
 import ./samples { gradient }
 
@@ -1087,6 +1089,37 @@ test "whatever fails, an album isn't staged in room that wasn't freed" with scen
     expect least_space_taken() <= budget
     if shown("small") == old_small {
       expect shown("large") == old_large and not has_staging("large")
+    }
+  })
+}
+
+test "one upload doesn't strand the albums that need its album's space" with scenarios {
+  with_tool(() => {
+    for name in ["p.ppm", "q.ppm"] {
+      for album in ["a", "b", "c", "d"] {
+        write_file("lib/{album}/originals/{name}", gradient(8, 4))
+      }
+
+      write_file("lib/a/thumbnails/s.{name}", "o".repeat(100_000))
+    }
+
+    var is_uploaded = false
+    result = run_beside_service("lib --size s=100x100 --budget 320K", () => {
+      if not is_uploaded and is_drafting("a", "q.ppm") {
+        write_file("lib/a/originals/r.ppm", gradient(8, 4))
+        is_uploaded = true
+      }
+    })
+
+    expect result == CommandResult {
+      stdout: """
+        switched a: 1 made, 2 reused
+        switched b: 2 made, 0 reused
+        switched c: 2 made, 0 reused
+        switched d: 2 made, 0 reused
+        4 switched, 0 up to date, 0 kept
+
+        """,
     }
   })
 }
