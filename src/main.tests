@@ -1124,6 +1124,198 @@ test "one upload doesn't strand the albums that need its album's space" with sce
   })
 }
 
+type Change = upload | retouch | shrink | delete | refocus
+
+// Each is one step of the service's, and leaves a valid album.
+fn Change.make(self) {
+  match self {
+    :upload => {
+      write_file("lib/a/originals/2.ppm", gradient(8, 4))
+      write_file("lib/a/thumbnails/small.2.ppm", "old")
+      write_file("lib/a/focus.txt", "7 3 1.ppm\n0 0 2.ppm")
+    }
+    :retouch => write_file("lib/a/originals/1.ppm", gradient(8, 4, 99))
+    :shrink => {
+      write_file("lib/a/originals/1.ppm", gradient(2, 2))
+      write_file("lib/a/focus.txt", "0 0 1.ppm")
+    }
+    :delete => {
+      for path in ["originals/1.ppm", "thumbnails/small.1.ppm", "focus.txt"] {
+        remove_file("lib/a/{path}")
+      }
+    }
+    :refocus => write_file("lib/a/focus.txt", "0 0 1.ppm")
+  }
+}
+
+// Returns whether the run lasted long enough for the change.
+fn check_retry(change: Change, operation: Int) -> Bool {
+  one_size = "lib --size small=2x2"
+  before = shown("a")
+  (result, was_staging) = sim.pause_at_file_operation(
+    operation,
+    1m,
+    () => run_command(one_size),
+    _ => {
+      is_staging =
+        shown("a") == before and not files_in("lib/a/.thumbnails.staged").has("small.1.ppm")
+      change.make()
+      is_staging
+    },
+  )
+
+  expect result.exit_code == 0 and not has_staging("a")
+  if was_staging == true {
+    expect run_command("{one_size} --dry-run").stdout.ends_with("1 up to date, 0 kept\n")
+  }
+
+  was_staging is not none
+}
+
+test "whenever one change comes, a second try converts the album" with scenarios {
+  set_time_limit(120s)
+  with_tool(() => {
+    add_album("a", 2)
+    write_file("lib/a/focus.txt", "7 3 1.ppm")
+    match each(0..3) {
+      0 => {}
+      1 => {
+        stage_without_switching("a", "lib --size small=2x2")
+        remove_file("lib/a/.thumbnails.staged/small.0.ppm")
+      }
+      else => _ = run_command("lib --size small=2x2")
+    }
+
+    operation = each(1..=220)
+    was_changed = check_retry(each(Change.all), operation)
+    if operation == 220 { expect not was_changed }  // So no operation was left out.
+  })
+}
+
+// Uploads a picture to an album of one during each try, up to `uploads` times, and calls `watch`
+// all along. Returns the number of uploads too.
+fn run_with_uploads(arguments: Str, album: Str, uploads: Int, watch: fn()) -> (CommandResult, Int) {
+  var newest = 0
+  result = run_beside_service(arguments, () => {
+    if newest < uploads and is_drafting(album, "{newest}.ppm") {
+      newest += 1
+      write_file("lib/{album}/originals/{newest}.ppm", gradient(8, 4, u8(newest)))
+    }
+
+    watch()
+  })
+
+  (result, newest)
+}
+
+test "an album gets up to a third try at once, and one line" with scenarios {
+  with_tool(() => {
+    add_album("a", 1)
+    add_album("b", 1)
+    before = shown("a")
+    uploads = each(1, 2, 3, 100)
+    (result, uploaded) = run_with_uploads(command, "a", uploads, () => {
+      expect not (has_staging("a") and has_staging("b"))
+    })
+
+    line = if uploads < 3 {
+      "switched a: 2 made, {2 * uploads} reused"
+    } else {
+      "kept a: it changed while it was being converted"
+    }
+
+    expect result.stdout.starts_with("{line}\nswitched b") and result.stdout.lines().size == 3
+    expect uploaded == min(uploads, 3) and not has_staging("a")
+    expect if uploads < 3 { shown("a").size == 2 + 2 * uploads } else { shown("a") == before }
+  })
+}
+
+test "an album that has to wait for room gets its next try with what it staged" with scenarios {
+  with_tool(() => {
+    // Each takes 41,014 bytes, and needs 12,394. Two more pictures for a don't fit until b is done.
+    for album in ["a", "b"] { add_album(album, 1, old_bytes: 36_864) }
+    tight = "{command} --budget {2 * (41_014 + 12_394)}"
+    (uploads, line) = each(
+      (1, "switched a: 4 made, 2 reused"),
+      (2, "switched a: 2 made, 6 reused"),
+      (3, "kept a: it changed while it was being converted"),
+    )
+    (result, _) = run_with_uploads(tight, "a", uploads, () => {
+      if is_drafting("a", "0.ppm") { write_file("lib/a/originals/more.ppm", gradient(8, 4)) }
+    })
+
+    expect result.stdout.starts_with("switched b: 2 made, 0 reused\n{line}\n")
+    expect not has_staging("a")
+  })
+}
+
+test "an album that's spoiled in any try is kept for that reason" with scenarios {
+  with_tool(() => {
+    add_album("a", 1)
+    before = shown("a")
+    (path, contents, reason) = each(
+      ("originals/0.ppm", "JFIF", "can't read 0.ppm: it isn't a binary PPM file"),
+      ("focus.txt", "8 0 0.ppm", "the focal point of 0.ppm is outside the picture"),
+      ("focus.txt", "0 0 9.ppm", "line 1 of focus.txt: the album has no such picture"),
+      (
+        ".thumbnails.staged/stray",
+        "",
+        "its staging folder doesn't hold exactly its new thumbnails",
+      ),
+    )
+    uploads = each(0..3)
+    (result, _) = run_with_uploads(command, "a", uploads, () => {
+      if is_drafting("a", "{uploads}.ppm") { write_file("lib/a/{path}", contents) }
+    })
+
+    expect result.stdout == "kept a: {reason}\n0 switched, 0 up to date, 1 kept\n"
+    expect shown("a") == before and not has_staging("a")
+  })
+}
+
+test "every try keeps to the budget, and no album that fits is left out" with scenarios {
+  set_time_limit(120s)
+  with_tool(() => {
+    add_album("large", 2, old_bytes: each(3, 20_000))
+    add_album("small", 1, old_bytes: each(3, 36_864))
+    before = shown("small")
+    budget = least_space_taken() + each(3..=12) * 4096 + 1000
+    tight = "{command} --budget {budget}"
+    (result, uploaded) =
+      run_with_uploads(tight, "small", each(1..=3), () => { expect least_space_taken() <= budget })
+
+    expect result.stdout.lines().size == 3 and not has_staging("small") and not has_staging("large")
+    if result.stdout.contains("switched small") {
+      expect shown("small").size == 2 + 2 * uploaded
+    } else {
+      expect shown("small") == before
+    }
+
+    if uploaded < 3 {
+      expect run_command("{tight} --dry-run").stdout.contains("dry run: 0 switched")
+    }
+  })
+}
+
+test "after a power cut in a second try, an album is all old or all new" with scenarios {
+  set_time_limit(120s)
+  with_tool(() => {
+    new = add_album_to_disturb("a", 2)
+    remove_file("lib/a/originals/1.ppm")
+    before = shown("a")
+    operation = each(100..=350)
+    (_, cut) = sim.pause_at_file_operation(
+      operation,
+      1m,
+      () => run_with_uploads(command, "a", 1, () => {}),
+      _ => power_loss(),
+    )
+    if operation == 350 { expect cut is none }  // So no later operation was left out.
+
+    expect shown("a") == before or shown("a") == new
+  })
+}
+
 test "a dry run foretells the real one, and changes nothing" with scenarios {
   with_tool(() => {
     add_album("begun", 1)
