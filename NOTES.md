@@ -3,10 +3,6 @@
 ## Open questions
 SPEC.md is a short brief. These are the readings that were chosen, for the owner to confirm.
 
-- **Should an album that gets an upload during staging be tried again at once?** Today it's kept,
-  and albums that grow may then spend the room that it needed. In a trial, one upload left three of
-  four albums unable to switch at that budget in any later run, though all four had fitted. Trying
-  again would mostly avoid that, but a busy album would hold up the run.
 - **Can the service pause its uploads during a run, or share a lock for each album?** Without that,
   two gaps stay open. Thumbnails that it adds to other albums aren't counted, so staging can go over
   the budget by that much, despite rule 4. And a picture that arrives during the last check loses
@@ -28,7 +24,8 @@ SPEC.md is a short brief. These are the readings that were chosen, for the owner
 - **What is a "simple raw pixel file"?** A binary PPM (P6) with 8 bits a channel.
 
 ## Rules that must always hold
-1. An album shows all its old thumbnails or all its new ones, even after a kill or a power cut.
+1. An album shows all its old thumbnails or all its new ones, even after a kill or a power cut, and
+   however often it's tried.
 2. Every crop contains its focal point.
 3. My originals are never changed.
 4. The converter never takes the thumbnails over the space budget.
@@ -37,6 +34,7 @@ SPEC.md is a short brief. These are the readings that were chosen, for the owner
    otherwise.
 7. Space that one album frees is used to make room for another.
 8. A picture whose old thumbnails were all private stays private, whatever its new ones are called.
+9. A run ends, however busy an album is.
 
 ## Other rules
 - Without `--budget`, only the disk's free space limits the run. K, M and G are powers of 1,024.
@@ -56,9 +54,16 @@ SPEC.md is a short brief. These are the readings that were chosen, for the owner
 - An album with no pictures and anything in `thumbnails/` is treated like one with an unreadable
   picture, since its originals may not be mounted. One with neither gets an empty `thumbnails/`.
 - An album is staged whole even if just one picture has changed since it was last switched.
-- An album whose pictures or focal points change while it's being staged is kept until the next run.
-  New permissions or a new hard link count as a change to a picture. An album is also kept if its
-  staging folder has lost a file or gained one.
+- An album whose pictures or focal points change while it's being staged is tried again at once,
+  before any other, and reuses the finished thumbnails that are still right. New permissions or a
+  new hard link count as a change to a picture. The album gets one line, with its last try's counts.
+- An album that changes in three tries of one run is kept. One that now has an unreadable picture or
+  a bad focal point is kept for that reason. One that no longer fits is planned again, and waiting
+  for room neither spends a try nor gives one back.
+- No other failure gets a second try, even if the album has changed as well. So an album is kept if
+  its staging folder has lost a file or gained one.
+- An album that changes while the run first reads it is read again, up to three times in all, and
+  then kept. Those readings don't count as tries.
 - What was staged for an album that ends up kept is removed. So is all that a killed run staged, if
   more albums can switch without it.
 - A new `thumbnails/` has the permissions that the old one has when the staging ends, and a

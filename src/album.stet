@@ -1,7 +1,7 @@
 // Takes one album from its old thumbnails to its new ones.
 import cores
 import io
-import ./pictures { Picture }
+import ./pictures { Changed, Picture }
 import ./plan { Cost }
 import ./predecessors { Predecessors }
 import ./space { Usage }
@@ -9,12 +9,8 @@ import ./staging
 import ./style { Format }
 import ./thumbnail { Recipe }
 
-// The service changed the album's pictures or focal points while it was being staged.
-pub data Changed {}
-
-pub Changed is Shown {
-  fn text(self) -> LogLine { "it changed while it was being converted" }
-}
+// An album that keeps changing gets no more tries than this, so that a run ends.
+pub const max_tries = 3
 
 // Another program added or removed a staged file, or the disk ignores the case of names.
 pub data WronglyStaged {}
@@ -30,7 +26,7 @@ pub NoPictures is Shown {
   fn text(self) -> LogLine { "it has thumbnails but no pictures" }
 }
 
-fn read_pictures(album: io.Folder, formats: [Format]) -> List<Picture> {
+pub fn read_pictures(album: io.Folder, formats: [Format]) -> List<Picture> {
   all = pictures.read_all(album, formats)
   if all.is_empty()
       and album.exists(staging.shown)
@@ -84,7 +80,14 @@ fn finished_in(album: io.Folder, folder: Str, all: [Picture]) -> Set<Text> {
     if candidates.is_empty() { return List<Text>() }
     source = picture.fingerprint(album)
     candidates
-      .filter(recipe => recipe.is_finished(source, album.read("{folder}/{recipe.name}")))
+      .filter(recipe => {
+        // The service removes a picture's thumbnails along with it.
+        file = album.read("{folder}/{recipe.name}") catch io.Error { reason: :missing, .. } {
+          return false
+        }
+
+        recipe.is_finished(source, file)
+      })
       .map(recipe => recipe.name)
   })
 

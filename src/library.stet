@@ -1,6 +1,7 @@
 // Converts all the albums in a library. What goes wrong in one doesn't stop the others.
 import io
 import ./album
+import ./pictures { Changed }
 import ./plan { Candidate, Cost }
 import ./report { Report }
 import ./space { Ledger, Usage }
@@ -8,7 +9,16 @@ import ./staging
 import ./style { Format }
 import ./survey { Survey }
 
-type Run { library: read io.Folder, formats: [Format], ledger: Ledger, report: Report }
+type Run {
+  library: read io.Folder,
+  formats: [Format],
+  ledger: Ledger,
+  report: Report,
+  // For each album, the number of tries during which it changed, over all its turns.
+  spoiled_tries: Map<Text, Int> = Map(),
+}
+
+fn Run.tries_spent(self, name: Str) -> Int { @spoiled_tries.get(name) else 0 }
 
 // How an album's turn ended. One that's `postponed` didn't fit after all, and is planned again
 // with what it has staged.
@@ -81,8 +91,8 @@ fn Run.switch_all_that_fit(edit self, take waiting: List<Candidate>) -> List<Can
   // Finished thumbnails are thrown away only if they're in the way, or their album is done with.
   claim before Run.clear(_, cleared) {
     (last plan.to_discard returned in_the_way and in_the_way.has(cleared))
-      or Run.try_to_switch(name: cleared) returned :settled
-      or Run.try_to_switch(name: cleared) failed _
+      or Run.try_while_it_changes(name: cleared) returned :settled
+      or Run.try_while_it_changes(name: cleared) failed _
   }
 
   // An album that fails or has grown upsets the plan, and so does a disk that fills, so the rest
@@ -123,8 +133,11 @@ fn Run.take_turns(edit self, turns: [Candidate], waiting: [Candidate]) -> List<C
 
   var costs = Map.of(waiting, one => (one.album, one.cost))
   for one in turns {
+    spent = @tries_spent(one.album)
     match @take_turn(one.album) {
       :settled => _ = costs.swap_remove(one.album)
+      // A try that a change spoiled has staged more than the plan knew of.
+      :postponed(cost) if @tries_spent(one.album) > spent => costs[one.album] = cost
       // What couldn't be discarded isn't counted on again, or the rounds might never end.
       :postponed(cost) => costs[one.album] = Cost {
         ..cost,
@@ -137,13 +150,37 @@ fn Run.take_turns(edit self, turns: [Candidate], waiting: [Candidate]) -> List<C
 }
 
 fn Run.take_turn(edit self, name: Str) -> Turn {
-  turn = @try_to_switch(name) catch e {
+  turn = @try_while_it_changes(name) catch e {
     @report.add_kept(name, "{e}")
     :settled
   }
 
   if turn is :settled { @clear(name) }
   turn
+}
+
+// An album that changed is tried again at once, before any other can spend the room that it needs.
+fn Run.try_while_it_changes(edit self, name: Str) -> Turn {
+  // No failure but a change gets another try.
+  claim before Run.try_to_switch(_) {
+    every Run.try_to_switch failed failure { failure is Changed(_) }
+  }
+
+  // It gives up on an album that changes only after a third try.
+  claim if fails {
+    @tries_spent(name) >= 3 or any Run.try_to_switch failed failure { failure is not Changed(_) }
+  }
+
+  while @tries_spent(name) < album.max_tries {
+    return @try_to_switch(name) catch Changed(_) {
+      @spoiled_tries.increment(name)
+      continue
+    }
+  }
+
+  // If the last change left it unreadable, that's the reason to give.
+  _ = album.read_pictures(@library.subfolder(name), @formats)
+  fail Changed {}
 }
 
 // The album is surveyed again, since hours may have passed since the plan was made.

@@ -340,8 +340,9 @@ test "a picture that arrives during staging doesn't lose its thumbnail" with sce
       write_file("lib/a/thumbnails/small.new.ppm", "old")
     })
 
-    expect result.stdout.starts_with("kept a: it changed while it was being converted")
-    expect shown("a").keys().sorted() == ["small.0.ppm", "small.new.ppm"]
+    expect result.stdout.starts_with("switched a: 2 made, 2 reused")
+    expect shown("a").keys().sorted()
+      == ["small.0.ppm", "small.new.ppm", "wide.0.ppm", "wide.new.ppm"]
   })
 }
 
@@ -366,12 +367,16 @@ test "thumbnails that go stale during staging aren't shown" with scenarios {
       }
     })
 
-    expect shown("a") == Map.of_pairs([("small.0.ppm", copy "ooo".bytes)]) and not has_staging("a")
+    expect result.stdout.starts_with(match meddling {
+      :drop_picture => "kept a: it has thumbnails but no pictures"
+      else => "switched a: 2 made, 0 reused"
+    })
+
+    expect not has_staging("a")
     if meddling is :drop_picture {
-      expect result.stdout.starts_with("kept a: it has thumbnails but no pictures")
+      expect shown("a") == Map.of_pairs([("small.0.ppm", copy "ooo".bytes)])
     } else {
-      expect result.stdout.starts_with("kept a: it changed while it was being converted")
-      expect run_command(command).stdout.starts_with("switched a")
+      expect run_command(command).stdout == "0 switched, 1 up to date, 0 kept\n"
     }
   })
 }
@@ -390,7 +395,8 @@ test "a picture that's retouched during staging is noticed, though its time is k
       overwrite_in_place("lib/a/originals/0.ppm", gradient(8, 4, 99)) catch e { panic("{e}") }
     })
 
-    expect result.stdout.starts_with("kept a: it changed while it was being converted")
+    expect result.stdout.starts_with("switched a: 2 made, 0 reused")
+    expect shown("a").all((_, thumbnail) => thumbnail.ends_with([99]))
   })
 }
 
@@ -1141,54 +1147,48 @@ fn Change.make(self) {
     }
     :delete => {
       for path in ["originals/1.ppm", "thumbnails/small.1.ppm", "focus.txt"] {
-        remove_file("lib/a/{path}")
+        // `remove_file` would also empty a file that's open, which no real removal does.
+        io.Folder.open_to_edit("lib/a").remove(path)
       }
     }
     :refocus => write_file("lib/a/focus.txt", "0 0 1.ppm")
   }
 }
 
-// Returns whether the run lasted long enough for the change.
-fn check_retry(change: Change, operation: Int) -> Bool {
-  one_size = "lib --size small=2x2"
-  before = shown("a")
-  (result, was_staging) = sim.pause_at_file_operation(
-    operation,
-    1m,
-    () => run_command(one_size),
-    _ => {
-      is_staging =
-        shown("a") == before and not files_in("lib/a/.thumbnails.staged").has("small.1.ppm")
-      change.make()
-      is_staging
-    },
-  )
-
-  expect result.exit_code == 0 and not has_staging("a")
-  if was_staging == true {
-    expect run_command("{one_size} --dry-run").stdout.ends_with("1 up to date, 0 kept\n")
-  }
-
-  was_staging is not none
-}
-
 test "whenever one change comes, a second try converts the album" with scenarios {
   set_time_limit(120s)
   with_tool(() => {
+    one_size = "lib --size small=2x2"
     add_album("a", 2)
     write_file("lib/a/focus.txt", "7 3 1.ppm")
-    match each(0..3) {
-      0 => {}
-      1 => {
-        stage_without_switching("a", "lib --size small=2x2")
-        remove_file("lib/a/.thumbnails.staged/small.0.ppm")
-      }
-      else => _ = run_command("lib --size small=2x2")
+    start = each<model.Start>(:fresh, :half_staged, :up_to_date)
+    if start is :up_to_date { _ = run_command(one_size) }
+    if start is :half_staged {
+      stage_without_switching("a", one_size)
+      remove_file("lib/a/.thumbnails.staged/small.0.ppm")
     }
 
-    operation = each(1..=220)
-    was_changed = check_retry(each(Change.all), operation)
-    if operation == 220 { expect not was_changed }  // So no operation was left out.
+    before = shown("a")
+    (change, operation) = (each(Change.all), each(1..=220))
+    (result, was_staging) = sim.pause_at_file_operation(
+      operation,
+      1m,
+      () => run_command(one_size),
+      _ => {
+        is_staging = start is not :up_to_date
+          and shown("a") == before
+          and files_in("lib/a/.thumbnails.staged").count((name, _) => name.starts_with("small."))
+            < 2
+        change.make() catch e { panic("{e}") }
+        is_staging
+      },
+    )
+    if operation == 220 { expect was_staging is none }  // So no operation was left out.
+
+    expect result.exit_code == 0 and not has_staging("a")
+    if was_staging == true {
+      expect run_command("{one_size} --dry-run").stdout.ends_with("1 up to date, 0 kept\n")
+    }
   })
 }
 
@@ -1303,14 +1303,14 @@ test "after a power cut in a second try, an album is all old or all new" with sc
     new = add_album_to_disturb("a", 2)
     remove_file("lib/a/originals/1.ppm")
     before = shown("a")
-    operation = each(100..=350)
+    operation = each(100..=450)
     (_, cut) = sim.pause_at_file_operation(
       operation,
       1m,
       () => run_with_uploads(command, "a", 1, () => {}),
       _ => power_loss(),
     )
-    if operation == 350 { expect cut is none }  // So no later operation was left out.
+    if operation == 450 { expect cut is none }  // So no later operation was left out.
 
     expect shown("a") == before or shown("a") == new
   })

@@ -25,6 +25,13 @@ fn Version.of(file: io.File) -> Version {
 // An original as it was when its album was read, with a recipe for each of the style's sizes.
 pub data Picture { name: Text, version: Version, header: ppm.Header, recipes: List<Recipe> }
 
+// The service changed the album's pictures or focal points while they were in use.
+pub data Changed {}
+
+pub Changed is Shown {
+  fn text(self) -> LogLine { "it changed while it was being converted" }
+}
+
 pub type BadPicture = damaged(name: Text, flaw: ppm.Flaw) | focus_outside(name: Text)
 
 pub BadPicture is Shown {
@@ -61,11 +68,37 @@ pub fn read_all(album: io.Folder, formats: [Format]) -> List<Picture> {
     }
   }
 
-  // A hidden file is an upload that isn't finished, or something like .DS_Store.
-  names = album.list_names(originals).filter(name => not name.starts_with("."))
-  focus_text = album.read_text(focus.file_name) catch io.Error { reason: :missing, .. } { "" }
-  points = focus.parse(focus_text, Set.of(names))
-  names.map(name => read_one(album, name, points.get(name), formats))
+  // The pictures and focus.txt aren't read at one instant, so they may only seem to disagree.
+  names = list_pictures(album)
+  focus_text = read_focus(album)
+  points = focus.parse(focus_text, Set.of(names)) catch e {
+    if e.mistake is :no_such_picture and list_pictures(album) != names { fail Changed {} }
+    fail e
+  }
+
+  names.map(name => read_one(album, name, points.get(name), formats)) catch BadPicture(e) {
+    if e is :focus_outside(_) and read_focus(album) != focus_text { fail Changed {} }
+    fail e
+  }
+}
+
+// A hidden file is an upload that isn't finished, or something like .DS_Store.
+fn list_pictures(album: io.Folder) -> List<Text> {
+  album.list_names(originals).filter(name => not name.starts_with("."))
+}
+
+fn read_focus(album: io.Folder) -> Text {
+  album.read_text(focus.file_name) catch e {
+    match e.reason {
+      :missing => ""
+      :changed => fail Changed {}
+      else => fail e
+    }
+  }
+}
+
+fn open_listed(album: io.Folder, name: Str) -> io.File {
+  album.open("{originals}/{name}") catch io.Error { reason: :missing, .. } { fail Changed {} }
 }
 
 fn read_one(album: io.Folder, name: Str, chosen: Point?, formats: [Format]) -> Picture {
@@ -74,11 +107,15 @@ fn read_one(album: io.Folder, name: Str, chosen: Point?, formats: [Format]) -> P
     every recipe in result.recipes { geometry.shows(recipe.crop, wanted) }
   }
 
-  file = album.open("{originals}/{name}")
+  file = open_listed(album, name)
   version = Version.of(file)
   size = file.size()
-  start = file.read_exact(0, min(size, ppm.max_header_bytes)) else fail file.error(:changed)
-  header = ppm.parse_header(start, size) catch flaw { fail BadPicture.damaged(name, flaw) }
+  start = file.read_exact(0, min(size, ppm.max_header_bytes)) else fail Changed {}
+  header = ppm.parse_header(start, size) catch flaw {
+    if Version.of(file) != version { fail Changed {} }
+    fail BadPicture.damaged(name, flaw)
+  }
+
   point = chosen else header.extent.middle()
   recipes = formats.map(format => {
     Recipe.of(name, header.extent, point, format) else fail BadPicture.focus_outside(name)
@@ -105,9 +142,9 @@ pub fn Picture.fingerprint(self, album: io.Folder) -> Fingerprint {
 // Returns the fingerprint of the very bytes that were passed on. Fails if the file is no longer the
 // one whose header was read.
 fn Picture.each_row(self, album: io.Folder, handle: fn(Int, [u8])) -> Fingerprint {
-  file = album.open("{originals}/{@name}")
+  file = open_listed(album, @name)
   var hash = Sha256.new()
-  hash.add(file.read_exact(0, @header.size) else fail file.error(:changed))
+  hash.add(file.read_exact(0, @header.size) else fail Changed {})
 
   height = @header.extent.height
   row_bytes = @header.extent.width * ppm.channels
@@ -117,11 +154,11 @@ fn Picture.each_row(self, album: io.Folder, handle: fn(Int, [u8])) -> Fingerprin
     rows = min(rows_in_piece, height - top)
     edit piece = buffer[..rows * row_bytes]
     count = file.read_at(@header.size + top * row_bytes, edit piece)
-    if count < piece.size { fail file.error(:changed) }
+    if count < piece.size { fail Changed {} }
     hash.add(piece)
     for i in 0..rows { handle(top + i, piece[i * row_bytes..(i + 1) * row_bytes]) }
   }
 
-  if Version.of(file) != @version { fail file.error(:changed) }
+  if Version.of(file) != @version { fail Changed {} }
   hash.digest()
 }

@@ -46,7 +46,7 @@ test "a picture that's replaced after its header was read isn't used" {
     "trip/originals/a.ppm",
     each(gradient(4, 2, 99), gradient(2, 4), gradient(1, 1), gradient(9, 9)),
   )
-  expect picture.make(open_album(), picture.recipes) fails io.Error { reason: :changed, .. }
+  expect picture.make(open_album(), picture.recipes) fails Changed {}
 }
 
 test "a focus.txt that can't be read doesn't mean that no point was chosen" {

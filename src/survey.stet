@@ -1,6 +1,7 @@
 // Finds out what each album in a library needs, and changes nothing.
 import io
 import ./album
+import ./pictures { Changed }
 import ./plan { Cost }
 import ./space { Usage }
 import ./style { Format }
@@ -46,7 +47,7 @@ fn one_album(library: io.Folder, name: Str, formats: [Format]) -> Survey {
 
     usage = space.measure(folder)
     measured = usage
-    match album.job_for(folder, formats) {
+    match find_job(folder, formats) {
       some(job) => :waiting(job.cost(usage), job.reusable)
       none => :up_to_date
     }
@@ -55,4 +56,13 @@ fn one_album(library: io.Folder, name: Str, formats: [Format]) -> Survey {
   }
 
   Survey { album: name, usage: measured, finding }
+}
+
+// An album that changes just as it's surveyed mustn't lose its place in the plan.
+fn find_job(folder: io.Folder, formats: [Format]) -> album.Job? {
+  for _ in 1..album.max_tries {
+    return album.job_for(folder, formats) catch Changed(_) { continue }
+  }
+
+  album.job_for(folder, formats)
 }
