@@ -14,9 +14,11 @@ test "an album whose own disk is full doesn't keep the budget from another" {
   expect not io.exists("lib/a/thumbnails") and io.exists("lib/b/thumbnails/small.0.ppm")
 }
 
-// Uploads to the album a in each of its turns, and has its own disk say that it's full. Returns
-// false if that's still going on after 50 turns.
-fn upload_until_canceled() -> Bool {
+type Activity = add_picture | add_and_remove_picture | add_thumbnail | resize_thumbnail
+
+// Changes the album a in each of its turns, and has its own disk say that it's full. Returns false
+// if that's still going on after 50 turns.
+fn Activity.repeat_until_canceled(self) -> Bool {
   for turn in 1..=50 {
     // In each round, the library's disk is asked twice, and then a's.
     while Disk.free_space.calls.size < 3 * turn - 1 {
@@ -24,16 +26,25 @@ fn upload_until_canceled() -> Bool {
     }
 
     Disk.free_space.answer_next(:ok(0))
-    Fs.files["lib/a/originals/{turn}.ppm"] = gradient(8, 4)
+    match self {
+      :add_and_remove_picture if turn % 2 == 0 =>
+        _ = Fs.files.swap_remove("lib/a/originals/{turn - 1}.ppm")
+      :add_picture | :add_and_remove_picture =>
+        Fs.files["lib/a/originals/{turn}.ppm"] = gradient(8, 4)
+      :add_thumbnail => Fs.files["lib/a/thumbnails/{turn}.0.ppm"] = []
+      :resize_thumbnail => Fs.files["lib/a/thumbnails/s.0.ppm"] = gradient(8, turn % 2 * 400)
+    }
   }
 
   false
 }
 
-test "a run ends though an album with a full disk of its own keeps growing" {
+test "a run ends however busy an album with a full disk of its own is" {
   Fs.files["lib/a/originals/0.ppm"] = gradient(8, 4)
   format = Format.read("small=2x2") else panic("it's valid")
   folder = io.Folder.open_to_edit("lib")
-  (_, has_ended) = tasks.race(() => convert(folder, [format], none), () => upload_until_canceled())
-  expect has_ended and io.exists("lib/a/originals/1.ppm")
+  activity = each(Activity.all)
+  (_, has_ended) =
+    tasks.race(() => convert(folder, [format], none), () => activity.repeat_until_canceled())
+  expect has_ended and not io.exists("lib/a/thumbnails/small.0.ppm")
 }
