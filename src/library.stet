@@ -9,6 +9,10 @@ import ./staging
 import ./style { Format }
 import ./survey { Survey }
 
+// This many rounds in a row that settle no album have got nowhere, even if the albums' sizes have
+// changed. A busy album's may never stop changing.
+const max_idle_rounds = 3
+
 type Run {
   library: read io.Folder,
   formats: [Format],
@@ -97,7 +101,7 @@ fn Run.switch_all_that_fit(edit self, take waiting: List<Candidate>) -> List<Can
 
   // An album that fails or has grown upsets the plan, and so does a disk that fills, so the rest
   // are planned again. If a plan got nowhere, its albums sit out until another does.
-  var sitting_out = Set<Text>()
+  var sitting_out = Set<Text>(), idle_rounds = 0
   loop {
     invariant every name in sitting_out { Run.take_turn(name: name) called }
 
@@ -107,7 +111,8 @@ fn Run.switch_all_that_fit(edit self, take waiting: List<Candidate>) -> List<Can
     if chosen.is_empty() { return waiting }
     turns = plan.first_round(chosen)
     rest = @take_turns(turns, waiting)
-    if rest == waiting {
+    idle_rounds = if rest.size < waiting.size { 0 } else { idle_rounds + 1 }
+    if rest == waiting or idle_rounds >= max_idle_rounds {
       for one in turns { sitting_out.add(one.album) }
     } else {
       sitting_out = Set()

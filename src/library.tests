@@ -21,7 +21,7 @@ type Activity = add_picture | add_and_remove_picture | add_thumbnail | resize_th
 fn Activity.repeat_until_canceled(self) -> Bool {
   for turn in 1..=50 {
     // In each round, the library's disk is asked twice, and then a's.
-    while Disk.free_space.calls.size < 3 * turn - 1 {
+    while Disk.free_space.calls.size != 3 * turn - 1 {
       if tasks.sleep(0s) is not :woke { return true }
     }
 
