@@ -905,6 +905,16 @@ test "an album that can't be measured leaves no room in a budget" with scenarios
   })
 }
 
+test "a lost+found that can't be opened doesn't hold up a budget" with scenarios {
+  with_tool(() => {
+    add_album("a", 1)
+    file_details.make_folder("lib/lost+found", 0)
+    expect run_command("{command} --budget 1G") == CommandResult {
+      stdout: "switched a: 2 made, 0 reused\n1 switched, 0 up to date, 0 kept\n",
+    }
+  })
+}
+
 test "what was staged is removed if another album can't be measured" with scenarios {
   with_tool(() => {
     add_album("a", 1)
