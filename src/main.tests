@@ -915,6 +915,42 @@ test "a lost+found that can't be opened doesn't hold up a budget" with scenarios
   })
 }
 
+test "lost+found isn't counted, reported or changed, whatever it holds" with scenarios {
+  with_tool(() => {
+    write_file("lib/a/originals/p.ppm", gradient(2, 2))
+    if each(false, true) {
+      file_details.make_symlink("a", "lib/lost+found")
+    } else {
+      io.make_folders("lib/lost+found")
+      for path in ["12", "originals/p.ppm", "thumbnails/s.p.ppm", ".thumbnails.staged/s.p.ppm"] {
+        if each(false, true) { write_file("lib/lost+found/{path}", gradient(2, 2)) }
+      }
+    }
+
+    before = files_in("lib/lost+found")
+    expect run_command("lib --size s=2x2 --budget 8238") == CommandResult {
+      stdout: "switched a: 1 made, 0 reused\n1 switched, 0 up to date, 0 kept\n",
+    }
+
+    expect run_command("lib --size s=2x2 --dry-run") == CommandResult {
+      stdout: "thumbnails take 8238 bytes now\ndry run: 0 switched, 1 up to date, 0 kept\n",
+    }
+
+    expect files_in("lib/lost+found") == before
+  })
+}
+
+test "only the exact name lost+found, directly in the library, is left out" with scenarios {
+  with_tool(() => {
+    name = each("lost+found2", "Lost+Found", "xlost+found")
+    write_file("lib/lost+found/12", "x")
+    write_file("lib/{name}/originals/lost+found", gradient(2, 2))
+    expect run_command("lib --size s=2x2") == CommandResult {
+      stdout: "switched \"{name}\": 1 made, 0 reused\n1 switched, 0 up to date, 0 kept\n",
+    }
+  })
+}
+
 test "what was staged is removed if another album can't be measured" with scenarios {
   with_tool(() => {
     add_album("a", 1)

@@ -20,6 +20,7 @@ pub fn all_albums(library: io.Folder, formats: [Format]) -> List<Survey> {
 }
 
 fn album_names(library: io.Folder) -> List<Text> {
+  claim if succeeds { not result.has("lost+found") }
   claim if succeeds {
     last io.Folder.list(path: "") returned entries and every entry in entries {
       if entry.stat.kind is :folder and not entry.name.starts_with(".") { result.has(entry.name) }
