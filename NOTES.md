@@ -47,7 +47,8 @@ SPEC.md is a short brief. These are the readings that were chosen, for the owner
 - The albums that grow are chosen once those that shrink have had their turns. If one that was
   chosen then fails, its room goes to whichever others still fit.
 - The plan assumes that the library is on one disk. Each album's own disk is checked at its turn.
-- Every folder in the library is an album, and one without `originals/` is reported as kept.
+- Every folder in the library but `lost+found` is an album, and one without `originals/` is reported
+  as kept.
 - Albums and originals whose names begin with a dot are ignored. Anything else in `originals/` has
   to be a picture. No link inside the library is followed, so such an album or picture is
   unreadable.

@@ -23,15 +23,22 @@ fn album_names(library: io.Folder) -> List<Text> {
   claim if succeeds { not result.has("lost+found") }
   claim if succeeds {
     last io.Folder.list(path: "") returned entries and every entry in entries {
-      if entry.stat.kind is :folder and not entry.name.starts_with(".") { result.has(entry.name) }
+      if entry.stat.kind is :folder
+          and not entry.name.starts_with(".")
+          and entry.name != "lost+found" {
+        result.has(entry.name)
+      }
     }
   }
 
   // A link is included so that it gets reported, though it's never followed.
   library.list()
-    .filter(entry => entry.stat.kind is :folder | :link and not entry.name.starts_with("."))
+    .filter(entry => entry.stat.kind is :folder | :link and is_album_name(entry.name))
     .map(entry => entry.name)
 }
+
+// A library that's at the top of a disk has that disk's lost+found, which only root can open.
+fn is_album_name(name: Str) -> Bool { not name.starts_with(".") and name != "lost+found" }
 
 fn one_album(library: io.Folder, name: Str, formats: [Format]) -> Survey {
   claim result.album == name
