@@ -1,34 +1,15 @@
 # Notes
 
 ## Open questions
-SPEC.md is a short brief. These are the readings that were chosen, for the owner to confirm.
-
-- **Can the service pause its uploads during a run, or share a lock for each album?** Without that,
-  two gaps stay open. Thumbnails that it adds to other albums aren't counted, so staging can go over
-  the budget by that much, despite rule 4. And a picture that arrives during the last check loses
-  the thumbnail that the service made for it, until the next run. Measuring every album before every
-  turn would narrow the first, at a cost that grows with the square of the number of albums.
-- **Should some of the disk be left for the service?** Today staging may take all that's free,
-  unless `--budget` stops it first.
-- **What does the space budget measure?** It caps all the library's thumbnails together, shown and
-  staged. It isn't "this much more than now", since each restart would then get a new allowance and
-  forget the space that the killed run had freed.
-- **What if an album's thumbnails can't be measured?** They could be taking all of the budget, so
-  with `--budget` every album is kept until they can be. That goes for any folder in the library
-  that can't be opened, such as `lost+found`. Without `--budget`, only that album is kept.
-- **Which albums win when not all fit?** As many albums as possible are switched, so several small
-  ones are preferred to one large one.
-- **What if a creator chose no focal point?** The picture's middle is used. But a focal point that
-  is malformed, given twice, outside its picture or for a picture that isn't there keeps the album
-  on its old thumbnails, since a guess could crop out what the creator chose.
-- **What is a "simple raw pixel file"?** A binary PPM (P6) with 8 bits a channel.
+None.
 
 ## Rules that must always hold
 1. An album shows all its old thumbnails or all its new ones, even after a kill or a power cut, and
    however often it's tried.
 2. Every crop contains its focal point.
 3. My originals are never changed.
-4. The converter never takes the thumbnails over the space budget.
+4. The converter never takes the thumbnails over the space budget, counting each album as it was
+   last measured.
 5. An album that won't fit, or has an unreadable picture, keeps its old thumbnails.
 6. After a kill, a finished thumbnail is reused if its source and crop are unchanged, and never
    otherwise.
@@ -38,12 +19,21 @@ SPEC.md is a short brief. These are the readings that were chosen, for the owner
 
 ## Other rules
 - Without `--budget`, only the disk's free space limits the run. K, M and G are powers of 1,024.
+- The budget caps all the library's thumbnails together, shown and staged, so a restart gets no new
+  allowance. Only `--budget` leaves disk for the service. Otherwise staging may take all that's
+  free.
+- An album that can't be measured could be taking all of the budget, so with `--budget` every album
+  is kept until it can be. Without `--budget`, only that album is kept.
 - A file counts as its size rounded up to 4 KiB, plus a little for its name, and a folder as 4 KiB.
 - A library that's already over its budget switches nothing, since staging would take it further.
 - What a link leads to isn't counted toward the budget. A sparse file counts at its full size, and a
   folder of over 64 PiB can't be measured.
 - An album is measured as the run starts, and again at its own turn. Thumbnails that the service
   adds to it at other times aren't counted until it's next measured.
+- The service can't pause or share a lock. A picture that arrives during the last check loses the
+  thumbnail that the service made for it, until the next run.
+- When not all fit, as many albums as possible are switched, so several small ones are preferred to
+  one large one.
 - The albums that grow are chosen once those that shrink have had their turns. If one that was
   chosen then fails, its room goes to whichever others still fit.
 - The plan assumes that the library is on one disk. Each album's own disk is checked at its turn.
@@ -52,6 +42,10 @@ SPEC.md is a short brief. These are the readings that were chosen, for the owner
 - Albums and originals whose names begin with a dot are ignored. Anything else in `originals/` has
   to be a picture. No link inside the library is followed, so such an album or picture is
   unreadable.
+- A picture is a binary PPM (P6) with 8 bits a channel.
+- If a creator chose no focal point, the picture's middle is used. One that is malformed, given
+  twice, outside its picture or for a picture that isn't there keeps the album, since a guess could
+  crop out what the creator chose.
 - An album with no pictures and anything in `thumbnails/` is treated like one with an unreadable
   picture, since its originals may not be mounted. One with neither gets an empty `thumbnails/`.
 - An album is staged whole even if just one picture has changed since it was last switched.
@@ -76,7 +70,7 @@ SPEC.md is a short brief. These are the readings that were chosen, for the owner
   or ACL, the album is kept, which a dry run doesn't foresee. What `chmod` changes in an ACL counts
   as the mode. If the picture has no old thumbnails, it gets what any new file there would.
 - A staged thumbnail has those permissions from the start, and keeps them if the old thumbnails are
-  removed before the switch.
+  removed before the switch. If they disagree when it's made, it starts as the converter's alone.
 - An album is kept if the user who runs the converter can't read those permissions, or can't keep a
   group that matters to them. So is one whose `thumbnails/` is sticky and open to all, like /tmp, if
   a thumbnail there with a new one's name is a stranger's.
