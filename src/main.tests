@@ -527,6 +527,24 @@ test "a switch changes nobody's access, whenever in the staging it was set" (
   })
 }
 
+test "what's staged loses any special bit that the old files don't all have" with scenarios {
+  with_tool(() => {
+    add_album("a", 1)
+    stage_without_switching("a", command)
+    earlier = Access { mode: each(0..8) * 0o1000, user: 0, group: 0 }
+    now = Access { ..earlier, mode: each(0..8) * 0o1000 }
+    names = ["small.0.ppm", "wide.0.ppm"]
+    earlier.give_to("lib/a/.thumbnails.staged")
+    for name in names { earlier.give_to("lib/a/.thumbnails.staged/{name}") }
+    now.give_to("lib/a/thumbnails")
+    now.give_to("lib/a/thumbnails/small.0.ppm")
+
+    expect run_command(command).stdout.starts_with("switched a: 0 made, 2 reused")
+    expect now.is_that_of("lib/a/thumbnails")
+    for name in names { expect now.is_that_of("lib/a/thumbnails/{name}") }
+  })
+}
+
 test "a stranger's thumbnail in a folder like /tmp keeps its album" with scenarios {
   with_tool(() => {
     add_album("a", 1)
