@@ -114,9 +114,9 @@ fn copy_permissions(from: OpenFile, to: OpenFile, mask: Int = 0o7777) -> Bool fa
     details = file_details.metadata_of(to)
     if details.kind is :file and details.links > 1 { fail system.FsError.link }
 
-    // The library's call leaves out the set-group-ID and sticky bits, and the default ACL.
+    // The library's call copies no special bits or default ACL, and leaves a set-group-ID bit on.
     if not file_details.copy_permissions(from, to, mask & 0o777) { fail system.FsError.denied }
-    if wanted.mode > 0o777 { file_details.set_metadata(to, mode: wanted.mode) }
+    if max(wanted.mode, had.mode) > 0o777 { file_details.set_metadata(to, mode: wanted.mode) }
     if had.default_acl != wanted.default_acl {
       outcome = FileControl.set_attribute(to, permissions.default_acl_name, wanted.default_acl)
       if outcome is :failed(reason) { fail reason }
