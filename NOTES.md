@@ -16,6 +16,11 @@ None.
 7. Space that one album frees is used to make room for another.
 8. A picture whose old thumbnails were all private stays private, whatever its new ones are called.
 9. A run ends, however busy an album is.
+10. A switched album shows exactly the same bytes with or without `--carry-over`. Nothing stale or
+    damaged is carried over.
+11. Until an album switches, the converter alters neither the bytes nor the permissions of anything
+    that it shows, even if the album is kept or the run is killed.
+12. Space that a carried file still takes is never counted as freed.
 
 ## Other rules
 - Without `--budget`, only the disk's free space limits the run. K, M and G are powers of 1,024.
@@ -25,6 +30,9 @@ None.
 - An album that can't be measured could be taking all of the budget, so with `--budget` every album
   is kept until it can be. Without `--budget`, only that album is kept.
 - A file counts as its size rounded up to 4 KiB, plus a little for its name, and a folder as 4 KiB.
+- One file with the same name in `thumbnails/` and in the staging folder counts its size once and
+  its name twice, with or without `--carry-over`. Other hard links count in full for each name.
+- A `kept` line gives the room that the album needs once what it had staged is removed.
 - A library that's already over its budget switches nothing, since staging would take it further.
 - What a link leads to isn't counted toward the budget. A sparse file counts at its full size, and a
   folder of over 64 PiB can't be measured.
@@ -48,7 +56,20 @@ None.
   crop out what the creator chose.
 - An album with no pictures and anything in `thumbnails/` is treated like one with an unreadable
   picture, since its originals may not be mounted. One with neither gets an empty `thumbnails/`.
-- An album is staged whole even if just one picture has changed since it was last switched.
+- Without `--carry-over`, an album is made whole even if just one picture has changed since it was
+  last switched.
+- With it, a shown regular file that has a new name and is right is carried over, unless a separate
+  finished copy is staged, or it has a hard link other than its own name in the staging folder. One
+  with such a link is made again even if a killed run had already carried it.
+- A thumbnail that a killed run or an earlier try carried, and that's still shared and right, counts
+  as carried over with the option, and as reused without it.
+- An album has changed if a carried thumbnail is rewritten, replaced or removed before the last
+  check, even in a run without the option. With the option, a new hard link to one is a change too.
+  New permissions aren't, and the file keeps them.
+- If the disk or the user's rights refuse a link, the album goes without the option for the rest of
+  the run. That try's links are removed, and the run is planned again before any other album's turn.
+  That spends no try, and a dry run doesn't foresee it. A link that fails because the disk is full
+  or faulty keeps the album, as a write would.
 - An album whose pictures or focal points change while it's being staged is tried again at once,
   before any other, and reuses the finished thumbnails that are still right. New permissions or a
   new hard link count as a change to a picture. The album gets one line, with its last try's counts.
@@ -60,7 +81,9 @@ None.
 - An album that changes while the run first reads it is read again, up to three times in all, and
   then kept. Those readings don't count as tries.
 - What was staged for an album that ends up kept is removed. So is all that a killed run staged, if
-  more albums can switch without it.
+  more albums can switch without it. A run without `--carry-over` can't carry a file again, so it
+  also weighs removing all but the staging folders that have carried files. It tries no other
+  mixture.
 - A new `thumbnails/` has the permissions that the old one has when the staging ends, and a
   thumbnail has those of the old one with its name. That's the mode, group and ACLs, and under root
   the owner.
