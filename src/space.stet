@@ -17,27 +17,39 @@ pub fn planned(recipes: [Recipe]) -> Size {
 
 pub data Usage { shown: Size = 0, staged: Size = 0 }
 
+// A file that has the same name in both folders adds only that name to what's staged.
 pub fn measure(album: io.Folder) -> Usage {
-  Usage { shown: folder_bytes(album, staging.shown), staged: folder_bytes(album, staging.staged) }
-}
-
-fn folder_bytes(album: io.Folder, folder: Str) -> Size {
-  if album.stat(folder)?.kind != :folder { return 0 }
-  entries = album.walk(folder, _ => true) catch e {
-    if album.exists(folder) { fail e }
-    return 0  // Its album has just been deleted.
+  var usage = Usage {}, shown = Map<Text, io.Stat>()
+  if entries_in(album, staging.shown) is some(entries) {
+    usage.shown = total_bytes(entries, Map()) else fail album.error(staging.shown, :too_large)
+    shown = Map.of(entries, entry => (entry.name, entry.stat))
   }
 
-  total_bytes(entries) else fail album.error(folder, :too_large)
+  if entries_in(album, staging.staged) is some(entries) {
+    usage.staged = total_bytes(entries, shown) else fail album.error(staging.staged, :too_large)
+  }
+
+  usage
+}
+
+// Returns none if there's no such folder.
+fn entries_in(album: io.Folder, folder: Str) -> List<io.Entry>? {
+  if album.stat(folder)?.kind != :folder { return none }
+  album.walk(folder, _ => true) catch e {
+    if album.exists(folder) { fail e }
+    return none  // Its album has just been deleted.
+  }
 }
 
 // Returns none if it's too large to count, as sparse files can be.
-fn total_bytes(entries: [io.Entry]) -> Size? {
+fn total_bytes(entries: [io.Entry], counted: Map<Text, io.Stat>) -> Size? {
   claim never panics
 
   var total: Size = block
   for entry in entries {
-    total = try Size.of(total + file_bytes(entry.name, try Size.of(entry.stat.size)))
+    is_counted = counted.get(entry.name) is some(namesake) and namesake.is_same_file(entry.stat)
+    size = if is_counted { 0 } else { try Size.of(entry.stat.size) }
+    total = try Size.of(total + file_bytes(entry.name, size))
   }
 
   total

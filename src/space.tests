@@ -1,3 +1,4 @@
+import file_details
 import system { FakeDisk }
 
 with Fs, Disk, FileInfo, FileControl = FakeDisk.new()
@@ -21,6 +22,23 @@ test "subfolders count with all that's in them, even if they're hidden" {
   bytes = 3 * 4096 + 10 * 4096 + 34 + 40 + 46
   expect measure_trip()
     == if folder == "thumbnails" { Usage { shown: bytes } } else { Usage { staged: bytes } }
+}
+
+test "a file's size counts once only if it has the same name in both folders" {
+  Fs.files["trip/thumbnails/abcd"] = [1]
+  io.make_folders("trip/.thumbnails.staged")
+  (path, shown, staged) = each(
+    (".thumbnails.staged/abcd", 4136, 40),
+    (".thumbnails.staged/efgh", 4136, 4136),
+    ("thumbnails/efgh", 2 * 4136, 0),
+  )
+  file_details.make_hard_link_in(io.Folder.open_to_edit("trip"), "thumbnails/abcd", path)
+  expect measure_trip() == Usage { shown: 4096 + shown, staged: 4096 + staged }
+}
+
+test "a staged copy counts in full, though it has the same name and bytes" {
+  for folder in ["thumbnails", ".thumbnails.staged"] { Fs.files["trip/{folder}/abcd"] = [1] }
+  expect measure_trip() == Usage { shown: 4096 + 4136, staged: 4096 + 4136 }
 }
 
 test "a subfolder that can't be listed isn't taken to be empty" {
