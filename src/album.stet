@@ -111,7 +111,7 @@ pub fn Job.cost(self, usage: Usage) -> Cost {
   all = @recipes()
   reused = all.filter(recipe => @reusable.has(recipe.name))
   staged = if reused.is_empty() { 0 } else { space.planned(reused) }
-  Cost { new: space.planned(all), staged, freed: usage.shown }
+  Cost { new: space.planned(all), staged, shown: usage.shown }
 }
 
 // Expects only the reusable thumbnails to be staged. If this fails, the album still shows its old

@@ -47,7 +47,10 @@ pub fn convert(library: io.Folder, formats: [Format], budget: Size?) -> Report {
   }
 
   room: Int? = if is_room_known { run.ledger.room(library) } else { none }
-  for one in waiting { run.report.add_no_room(one.album, one.cost.new, room) }
+  for one in waiting {
+    run.report.add_no_room(one.album, one.afresh().cost.need(), room)
+  }
+
   run.report
 }
 

@@ -23,7 +23,10 @@ pub fn show(library: io.Folder, formats: [Format], budget: Size?) -> Report {
 
   report.add_usage(ledger.used)
   if not ledger.is_room_known() {
-    for one in waiting { report.add_no_room(one.album, one.cost.new, none) }
+    for one in waiting {
+      report.add_no_room(one.album, one.afresh().cost.need(), none)
+    }
+
     return report
   }
 
@@ -35,13 +38,15 @@ pub fn show(library: io.Folder, formats: [Format], budget: Size?) -> Report {
 
   var switched = Set<Text>()
   for one in plan.order(waiting, room) {
-    report.add_planned(one.album, one.cost.need(), one.cost.freed)
+    report.add_planned(one.album, one.cost.need(), one.cost.freed())
     switched.add(one.album)
     room += one.cost.gain()
   }
 
   for one in waiting {
-    if not switched.has(one.album) { report.add_no_room(one.album, one.cost.new, room) }
+    if not switched.has(one.album) {
+      report.add_no_room(one.album, one.afresh().cost.need(), room)
+    }
   }
 
   report
