@@ -1,6 +1,7 @@
 // Takes one album from its old thumbnails to its new ones.
 import cores
 import io
+import ./carrying { Found }
 import ./pictures { Changed, Picture }
 import ./plan { Cost }
 import ./predecessors { Predecessors }
@@ -42,6 +43,8 @@ pub type Job {
   pictures: List<Picture>,
   // The names of the thumbnails that an earlier run staged, and that are still right.
   pub readonly reusable: Set<Text>,
+  // The shown files that stay, by name. The reusable ones are in the staging folder already.
+  carried: Map<Text, Found>,
 }
 
 // Returns none if the album already shows just its new thumbnails.
@@ -50,12 +53,18 @@ pub fn job_for(album: io.Folder, formats: [Format]) -> Job? {
     last finished_in(_, folder, checked) returned finished
       and folder == ".thumbnails.staged"
       and checked == job.pictures
-      and identical(finished, job.reusable)
+      and every name: Text { job.reusable.has(name) == finished.has(name) }
   }
 
   all = read_pictures(album, formats)
   if is_up_to_date(album, all) { return none }
-  Job { pictures: all, reusable: finished_in(album, staging.staged, all) }
+
+  // This comes first, or a file that the service spoils and then removes could pass for a copy.
+  shared = carrying.shared_names(album)
+  var finished = finished_in(album, staging.staged, all)
+  reusable = Set.of(finished.keys())
+  finished.retain((name, _) => shared.has(name))
+  Job { pictures: all, reusable, carried: finished }
 }
 
 fn is_up_to_date(album: io.Folder, all: [Picture]) -> Bool {
@@ -65,33 +74,29 @@ fn is_up_to_date(album: io.Folder, all: [Picture]) -> Bool {
     and finished_in(album, staging.shown, all).size == count
 }
 
-// Returns the names of the files in `folder` that are exactly the new thumbnails.
-fn finished_in(album: io.Folder, folder: Str, all: [Picture]) -> Set<Text> {
-  var sizes = Map<Text, Int>()
+// Returns the files in `folder` that are exactly the new thumbnails, by name.
+fn finished_in(album: io.Folder, folder: Str, all: [Picture]) -> Map<Text, Found> {
+  var files = Map<Text, io.Stat>()
   if album.stat(folder)?.kind == :folder {
     for entry in album.list(folder) {
-      if entry.stat.kind is :file { sizes[entry.name] = entry.stat.size }
+      if entry.stat.kind is :file { files[entry.name] = entry.stat }
     }
   }
 
-  names = cores.map(all, picture => {
+  finished = cores.map(all, picture => {
     // The sizes rule out nearly all old thumbnails, without reading their originals.
-    candidates = picture.recipes.filter(recipe => sizes.get(recipe.name) == recipe.file_size())
-    if candidates.is_empty() { return List<Text>() }
+    candidates =
+      picture.recipes.filter(recipe => files.get(recipe.name)?.size == recipe.file_size())
+    if candidates.is_empty() { return List<Found>() }
     source = picture.fingerprint(album)
     candidates
-      .filter(recipe => {
-        // The service removes a picture's thumbnails along with it.
-        file = album.read("{folder}/{recipe.name}") catch io.Error { reason: :missing, .. } {
-          return false
-        }
-
-        recipe.is_finished(source, file)
+      .map(recipe => {
+        Found { recipe, source, stat: files.get(recipe.name) else panic("it has a size") }
       })
-      .map(recipe => recipe.name)
+      .filter(found => found.is_finished_in(album, folder))
   })
 
-  Set.of(names.flat_map(each_picture => each_picture))
+  Map.of(finished.flat_map(each_picture => each_picture), found => (found.recipe.name, found))
 }
 
 fn Job.recipes(self) -> List<Recipe> { @pictures.flat_map(picture => picture.recipes) }
@@ -104,14 +109,26 @@ pub fn Job.missing(self) -> List<Recipe> { @pictures.flat_map(picture => @missin
 
 pub fn Job.cost(self, usage: Usage) -> Cost {
   // The room that it asks for covers the blocks of every file that it has yet to write.
-  claim result.new - result.staged >= @recipes().sum(recipe => {
+  claim result.new - result.carried - result.staged >= @recipes().sum(recipe => {
     if @reusable.has(recipe.name) { 0 } else { recipe.file_size().round_up(4096) }
   })
 
   all = @recipes()
   reused = all.filter(recipe => @reusable.has(recipe.name))
-  staged = if reused.is_empty() { 0 } else { space.planned(reused) }
-  Cost { new: space.planned(all), staged, shown: usage.shown }
+  Cost {
+    new: space.planned(all),
+    shown: usage.shown,
+    carried: blocks_among(all, @carried),
+    staged: if reused.is_empty() {
+      0
+    } else {
+      space.planned(reused) - blocks_among(reused, @carried)
+    },
+  }
+}
+
+fn blocks_among(recipes: [Recipe], files: Map<Text, Found>) -> Size {
+  space.without_names(recipes.filter(recipe => files.has(recipe.name)))
 }
 
 // Expects only the reusable thumbnails to be staged. If this fails, the album still shows its old
@@ -139,7 +156,11 @@ pub fn Job.convert(self, album: io.Folder, formats: [Format]) {
   names = @recipes().map(recipe => recipe.name)
   if Set.of(album.list_names(staging.staged)) != Set.of(names) { fail WronglyStaged {} }
   @match_permissions(album)
+
+  // The carried files are read before the last check, so that it stays short.
+  checked = @carried.map((_, found) => (found, found.check(album, none)))
   if read_pictures(album, formats) != @pictures { fail Changed {} }
+  for (found, time) in checked { _ = found.check(album, time) }
   staging.switch(album)
 }
 
@@ -148,7 +169,11 @@ fn Job.match_permissions(self, album: io.Folder) {
   for picture in @pictures {
     older = listing.for_picture(picture.name)
     for recipe in picture.recipes {
-      staging.match_thumbnail(album, recipe.name, older, @reusable.has(recipe.name))
+      if @carried.has(recipe.name) {
+        staging.sync_carried(album, recipe.name)
+      } else {
+        staging.match_thumbnail(album, recipe.name, older, @reusable.has(recipe.name))
+      }
     }
   }
 }

@@ -197,7 +197,7 @@ fn Run.try_to_switch(edit self, name: Str) -> Turn {
     last album.Job.cost returned needed
       and last Ledger.room(_, asked) returned room
       and identical(asked, target)
-      and needed.new - needed.staged <= room
+      and needed.new - needed.carried - needed.staged <= room
       and last staging.clear(_, kept) returned _
       and identical(kept, started.reusable)
   }
@@ -206,7 +206,7 @@ fn Run.try_to_switch(edit self, name: Str) -> Turn {
   claim if succeeds and result is :postponed(_) {
     last album.Job.cost returned needed
       and last Ledger.room returned room
-      and needed.new - needed.staged > room
+      and needed.new - needed.carried - needed.staged > room
   }
 
   claim before Ledger.room(_) {
@@ -219,7 +219,7 @@ fn Run.try_to_switch(edit self, name: Str) -> Turn {
       and last space.measure returned measured
       and last Ledger.record(_, charged, recorded) returned _
       and charged == name
-      and recorded == Usage { shown: measured.shown, staged: needed.new }
+      and recorded == Usage { shown: measured.shown, staged: needed.new - needed.carried }
   }
 
   folder = @library.subfolder(name)
@@ -235,7 +235,7 @@ fn Run.try_to_switch(edit self, name: Str) -> Turn {
   if cost.need() > @ledger.room(folder) { return :postponed(cost) }
 
   // The space counts as taken until a measurement shows that it's free again.
-  @ledger.record(name, Usage { ..usage, staged: cost.new })
+  @ledger.record(name, Usage { ..usage, staged: cost.new - cost.carried })
   job.convert(folder, @formats)
   @report.add_switched(name, job.missing().size, job.reusable.size)
   :settled

@@ -17,6 +17,7 @@ claim never uses files except [
   staging.prepare,
   staging.add,
   staging.match_thumbnail,
+  staging.sync_carried,
   staging.switch,
   staging.clear,
 ]

@@ -15,6 +15,11 @@ pub fn planned(recipes: [Recipe]) -> Size {
   block + recipes.sum(recipe => file_bytes(recipe.name, recipe.file_size()))
 }
 
+// Returns the space for these thumbnails' contents, which a second name doesn't take again.
+pub fn without_names(recipes: [Recipe]) -> Size {
+  recipes.sum(recipe => recipe.file_size().round_up(block))
+}
+
 pub data Usage { shown: Size = 0, staged: Size = 0 }
 
 // A file that has the same name in both folders adds only that name to what's staged.

@@ -80,6 +80,13 @@ pub fn match_thumbnail(album: io.Folder, name: Str, older: Predecessors, is_reus
   if has_changed or is_reused { to.sync() }
 }
 
+// Whoever wrote a carried thumbnail, or set its permissions, may not have synced it.
+pub fn sync_carried(album: io.Folder, name: Str) {
+  claim never uses files except [io.Folder.sync]
+
+  album.sync(staged_path(name))
+}
+
 // Returns whether `to` has changed.
 fn apply_template(from: Template, to: io.File) -> Bool {
   copy_permissions(from.file.handle, to.handle, mask: from.permissions.mode) catch reason {
