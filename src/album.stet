@@ -5,6 +5,7 @@ import ./carrying { Found }
 import ./pictures { Changed, Picture }
 import ./plan { Cost }
 import ./predecessors { Predecessors }
+import ./report { Counts }
 import ./space { Usage }
 import ./staging
 import ./style { Format }
@@ -45,33 +46,62 @@ pub type Job {
   pub readonly reusable: Set<Text>,
   // The shown files that stay, by name. The reusable ones are in the staging folder already.
   carried: Map<Text, Found>,
+  // Those that would be carried if nothing were staged.
+  carriable: Map<Text, Found>,
+  may_carry: Bool,
 }
 
 // Returns none if the album already shows just its new thumbnails.
-pub fn job_for(album: io.Folder, formats: [Format]) -> Job? {
+pub fn job_for(album: io.Folder, formats: [Format], may_carry: Bool) -> Job? {
   claim if succeeds and result is some(job) {
     last finished_in(_, folder, checked) returned finished
+      and last carrying.shared_names returned shared
       and folder == ".thumbnails.staged"
       and checked == job.pictures
-      and every name: Text { job.reusable.has(name) == finished.has(name) }
+      and every name: Text {
+        job.reusable.has(name)
+          == (finished.has(name)
+            and (not may_carry or not shared.has(name) or job.carried.has(name)))
+      }
   }
 
   all = read_pictures(album, formats)
-  if is_up_to_date(album, all) { return none }
+  count = all.sum(picture => picture.recipes.size)
+  shows_as_many = album.exists(staging.shown) and album.list_names(staging.shown).size == count
+  var right = if may_carry or shows_as_many {
+    finished_in(album, staging.shown, all)
+  } else {
+    Map()
+  }
+
+  if shows_as_many and right.size == count { return none }
 
   // This comes first, or a file that the service spoils and then removes could pass for a copy.
   shared = carrying.shared_names(album)
-  var finished = finished_in(album, staging.staged, all)
-  reusable = Set.of(finished.keys())
-  finished.retain((name, _) => shared.has(name))
-  Job { pictures: all, reusable, carried: finished }
+  finished = finished_in(album, staging.staged, all)
+  if not may_carry { return Job.remaking(all, finished, shared) }
+  right.retain((name, _) => carrying.has_no_other_link(album, name, shared.has(name)))
+  Job.carrying_over(all, finished, shared, right)
 }
 
-fn is_up_to_date(album: io.Folder, all: [Picture]) -> Bool {
-  count = all.sum(picture => picture.recipes.size)
-  album.exists(staging.shown)
-    and album.list_names(staging.shown).size == count
-    and finished_in(album, staging.shown, all).size == count
+// It shares no more files, but reuses those that an earlier run did.
+fn Job.remaking(all: [Picture], take finished: Map<Text, Found>, shared: Set<Text>) -> Job {
+  reusable = Set.of(finished.keys())
+  finished.retain((name, _) => shared.has(name))
+  Job { pictures: all, reusable, carried: finished, carriable: Map(), may_carry: false }
+}
+
+// A separate finished copy is reused even if the shown file could be carried.
+fn Job.carrying_over(
+  all: [Picture],
+  finished: Map<Text, Found>,
+  shared: Set<Text>,
+  carriable: Map<Text, Found>,
+) -> Job {
+  reusable = Set.of(finished.keys().filter(name => not shared.has(name) or carriable.has(name)))
+  var carried = carriable
+  carried.retain((name, _) => shared.has(name) or not finished.has(name))
+  Job { pictures: all, reusable, carried, carriable, may_carry: true }
 }
 
 // Returns the files in `folder` that are exactly the new thumbnails, by name.
@@ -102,15 +132,24 @@ fn finished_in(album: io.Folder, folder: Str, all: [Picture]) -> Map<Text, Found
 fn Job.recipes(self) -> List<Recipe> { @pictures.flat_map(picture => picture.recipes) }
 
 fn Job.missing_of(self, picture: Picture) -> List<Recipe> {
-  picture.recipes.filter(recipe => not @reusable.has(recipe.name))
+  picture.recipes.filter(recipe => not @reusable.has(recipe.name) and not @carried.has(recipe.name))
 }
 
-pub fn Job.missing(self) -> List<Recipe> { @pictures.flat_map(picture => @missing_of(picture)) }
+// Without the option, what an earlier run carried counts as reused.
+pub fn Job.counts(self) -> Counts {
+  made = @pictures.sum(picture => @missing_of(picture).size)
+  carried = if @may_carry { @carried.size } else { 0 }
+  Counts { made, reused: @recipes().size - made - carried, carried }
+}
 
 pub fn Job.cost(self, usage: Usage) -> Cost {
   // The room that it asks for covers the blocks of every file that it has yet to write.
   claim result.new - result.carried - result.staged >= @recipes().sum(recipe => {
-    if @reusable.has(recipe.name) { 0 } else { recipe.file_size().round_up(4096) }
+    if @reusable.has(recipe.name) or @carried.has(recipe.name) {
+      0
+    } else {
+      recipe.file_size().round_up(4096)
+    }
   })
 
   all = @recipes()
@@ -119,6 +158,7 @@ pub fn Job.cost(self, usage: Usage) -> Cost {
     new: space.planned(all),
     shown: usage.shown,
     carried: blocks_among(all, @carried),
+    carriable: blocks_among(all, @carriable),
     staged: if reused.is_empty() {
       0
     } else {
@@ -151,6 +191,10 @@ pub fn Job.convert(self, album: io.Folder, formats: [Format]) {
   }
 
   staging.prepare(album)
+  for name, found in @carried {
+    if not @reusable.has(name) { found.carry(album) }
+  }
+
   listing = predecessors.list(album)
   _ = cores.map(@pictures, picture => @stage(album, picture, listing.for_picture(picture.name)))
   names = @recipes().map(recipe => recipe.name)
@@ -158,9 +202,9 @@ pub fn Job.convert(self, album: io.Folder, formats: [Format]) {
   @match_permissions(album)
 
   // The carried files are read before the last check, so that it stays short.
-  checked = @carried.map((_, found) => (found, found.check(album, none)))
+  checked = @carried.map((_, found) => (found, found.check(album, not @may_carry, none)))
   if read_pictures(album, formats) != @pictures { fail Changed {} }
-  for (found, time) in checked { _ = found.check(album, time) }
+  for (found, time) in checked { _ = found.check(album, not @may_carry, time) }
   staging.switch(album)
 }
 
@@ -181,11 +225,13 @@ fn Job.match_permissions(self, album: io.Folder) {
 fn Job.stage(self, album: io.Folder, picture: Picture, older: Predecessors) {
   claim if succeeds {
     every recipe in picture.recipes {
-      @reusable.has(recipe.name) or staging.add(name: recipe.name) returned _
+      @reusable.has(recipe.name)
+        or @carried.has(recipe.name)
+        or staging.add(name: recipe.name) returned _
     }
   }
 
-  claim before staging.add(_, name, _) { not @reusable.has(name) }
+  claim before staging.add(_, name, _) { not @reusable.has(name) and not @carried.has(name) }
   claim before staging.add(_, name, contents) {
     last Picture.make(source, _, made) returned files
       and source == picture

@@ -31,11 +31,33 @@ pub fn shared_names(album: io.Folder) -> Set<Text> {
   )
 }
 
+// Any other name could be an original's.
+pub fn has_no_other_link(album: io.Folder, name: Str, is_shared: Bool) -> Bool {
+  file_details.metadata_in(album, "{shown}/{name}")?.links == if is_shared { 2 } else { 1 }
+}
+
+// Gives the shown file that was found its name in the staging folder.
+pub fn Found.carry(self, album: io.Folder) {
+  name = @recipe.name
+  staging.share(album, name) catch e {
+    if album.stat("{shown}/{name}") != @stat { fail Changed {} }
+    fail e
+  }
+
+  if album.stat("{staged}/{name}") != @stat { fail Changed {} }
+}
+
 // Fails unless both folders have the file that was found, and it's still right. Returns when its
 // inode last changed, and reads it only if that's not `checked`. That time alone can't settle it,
 // since a link or new permissions change it too.
-pub fn Found.check(self, album: io.Folder, checked: FileTime?) -> FileTime {
+pub fn Found.check(
+  self,
+  album: io.Folder,
+  allows_other_links: Bool,
+  checked: FileTime?,
+) -> FileTime {
   details = file_details.metadata_in(album, "{staged}/{@recipe.name}") else fail Changed {}
+  if details.links > 2 and not allows_other_links { fail Changed {} }
   if details.changed != checked and not @is_finished_in(album, staged) { fail Changed {} }
   for folder in [staged, shown] {
     if album.stat("{folder}/{@recipe.name}") != @stat { fail Changed {} }

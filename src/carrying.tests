@@ -1,6 +1,6 @@
 // These tests run the real main on a simulated machine.
 import sim
-import server/scenarios { CommandResult, run_command, write_file }
+import server/scenarios { CommandResult, main_host, run_command, write_file }
 import ./machine { Files, has_staging, is_drafting, run_beside_service }
 import ./main
 import ./samples { gradient }
@@ -8,6 +8,7 @@ import ./samples { gradient }
 // Each of these thumbnails takes a block, and 46 bytes for its name.
 const one_size = "lib --size s=2x2"
 const two_sizes = "lib --size s=2x2 --size m=1x1"
+const carry_over = "{two_sizes} --carry-over"
 
 fn with_tool(scene: fn()) { scenarios.run(main.main, autostart: false, scene) }
 
@@ -40,10 +41,145 @@ fn kept(reason: Str) -> CommandResult {
   CommandResult { exit_code: 1, stdout: "kept a: {reason}\n0 switched, 0 up to date, 1 kept\n" }
 }
 
+test "adding or dropping a size needs room for just the new files and the names" with scenarios {
+  with_tool(() => {
+    write_file("lib/a/originals/p.ppm", "P6\n2 2\n255\nabcdefghijkl")
+    write_file("lib/a/originals/q.ppm", "P6\n2 2\n255\nmnopqrstuvwx")
+    expect run_command("{one_size} --carry-over") == switched("2 made, 0 reused")
+    expect run_command("{carry_over} --dry-run") == CommandResult {
+      stdout: "thumbnails take 12380 bytes now\n"
+        + "would switch a: it needs 12472 bytes of room, and frees 4188\n"
+        + "dry run: 1 switched, 0 up to date, 0 kept\n",
+    }
+
+    expect run_command("{carry_over} --budget 24851")
+      == kept("it needs 12472 bytes of room, and 12471 are left")
+    expect run_command("{carry_over} --budget 24852")
+      == switched("2 made, 0 reused, 2 carried over")
+    with_option = read_shown("a")
+
+    expect run_command("lib --size m=1x1 --carry-over --budget 20663")
+      == kept("it needs 4188 bytes of room, and the library is 1 over its budget")
+    expect run_command("lib --size m=1x1 --carry-over --budget 24852")
+      == switched("0 made, 0 reused, 2 carried over")
+    expect run_command(two_sizes) == switched("4 made, 0 reused")
+    expect read_shown("a") == with_option
+  })
+}
+
+test "the disk needs no more free space than the budget does" with scenarios {
+  with_tool(() => {
+    _ = add_converted_album()
+    main_host().edit_disk(disk => { disk.free_bytes = 8283 })
+    expect run_command(carry_over) == kept("it needs 8284 bytes of room, and 8283 are left")
+    main_host().edit_disk(disk => { disk.free_bytes = 8284 })
+    expect run_command(carry_over) == switched("1 made, 0 reused, 1 carried over")
+  })
+}
+
+test "the space that a carried file still takes isn't given to another album" with scenarios {
+  with_tool(() => {
+    write_file("lib/c/originals/p.ppm", gradient(2, 2))
+    _ = run_command(one_size)
+    write_file("lib/c/thumbnails/m.p.ppm", "old")
+    for path in ["b/originals/p.ppm", "a/originals/p.ppm", "a/originals/q.ppm"] {
+      write_file("lib/{path}", gradient(2, 2))
+    }
+
+    expect run_command("{one_size} --carry-over --budget 16522") == CommandResult {
+      exit_code: 1,
+      stdout: "switched c: 0 made, 0 reused, 1 carried over\n"
+        + "switched b: 1 made, 0 reused\n"
+        + "kept a: it needs 12380 bytes of room, and 46 are left\n"
+        + "2 switched, 0 up to date, 1 kept\n",
+    }
+  })
+}
+
+test "a stale or damaged thumbnail is made again, and a staged copy is reused" with scenarios {
+  with_tool(() => {
+    for name in ["moved", "right", "staged", "damaged"] {
+      write_file("lib/a/originals/{name}.ppm", gradient(4, 2))
+    }
+
+    _ = run_command(one_size)
+    right = io.read("lib/a/thumbnails/s.right.ppm")
+    write_file("lib/a/focus.txt", "3 0 moved.ppm\n")
+    write_file("lib/a/.thumbnails.staged/s.staged.ppm", right)
+    write_file("lib/a/thumbnails/s.damaged.ppm", concat([right[..right.size - 1], "X"]))
+
+    expect run_command("{one_size} --carry-over") == switched("2 made, 1 reused, 1 carried over")
+    expect run_command(one_size).stdout == "0 switched, 1 up to date, 0 kept\n"
+  })
+}
+
+test "a staged copy makes way if the album fits only by carrying the shown file" with scenarios {
+  with_tool(() => {
+    _ = add_converted_album()
+    write_file("lib/a/.thumbnails.staged/s.p.ppm", io.read("lib/a/thumbnails/s.p.ppm"))
+    (room, foretold, result) = each(
+      (12_380, "4142 bytes of room, and frees 8238", switched("1 made, 1 reused")),
+      (8284, "8284 bytes of room, and frees 4142", switched("1 made, 0 reused, 1 carried over")),
+      (
+        8283,
+        "8284 bytes of room, and 8283",
+        kept("it needs 8284 bytes of room, and 8283 are left"),
+      ),
+    )
+    tight = "{carry_over} --budget {8238 + room}"
+    expect run_command("{tight} --dry-run").stdout.contains(foretold)
+    expect run_command(tight) == result
+  })
+}
+
+// All that has to stay the same about a carried file.
+fn identity_of(path: Path) -> (io.Stat?, Int, Int, Int) {
+  details = file_details.metadata(path, false) else panic("it's there")
+  (io.stat(path), details.mode, details.user, details.group)
+}
+
+test "a carried thumbnail is the very same file, and a new label is as private" with scenarios {
+  with_tool(() => {
+    _ = add_converted_album()
+    if each(false, true) { carry_without_switching() }
+    file_details.chown("lib/a/thumbnails/s.p.ppm", 1, 2)
+    file_details.chmod("lib/a/thumbnails/s.p.ppm", 0o600)
+    before = identity_of("lib/a/thumbnails/s.p.ppm")
+    expect run_command(carry_over) == switched("1 made, 0 reused, 1 carried over")
+    expect identity_of("lib/a/thumbnails/s.p.ppm") == before and not has_staging("a")
+    expect identity_of("lib/a/thumbnails/m.p.ppm") is (_, 0o600, 1, 2)
+  })
+}
+
+test "a file with a link elsewhere isn't carried, even if a killed run shared it" with scenarios {
+  with_tool(() => {
+    new = add_converted_album()
+    if each(false, true) { carry_without_switching() }
+    other = each<Path>("backup", "lib/a/originals/.upload", "lib/a/thumbnails/other")
+    file_details.make_hard_link("lib/a/thumbnails/s.p.ppm", other)
+    before = identity_of(other)
+    expect run_command(carry_over) == switched("2 made, 0 reused")
+    expect read_shown("a") == new and identity_of("lib/a/thumbnails/s.p.ppm") != before
+  })
+}
+
+test "a symbolic link to a right thumbnail isn't carried" with scenarios {
+  with_tool(() => {
+    new = add_converted_album()
+    io.rename("lib/a/thumbnails/s.p.ppm", "lib/a/thumbnails/target")
+    file_details.make_symlink("target", "lib/a/thumbnails/s.p.ppm")
+    expect run_command(carry_over) == switched("2 made, 0 reused") and read_shown("a") == new
+  })
+}
+
 test "without the option, what a killed run carried is reused, and counted once" with scenarios {
   with_tool(() => {
     new = add_converted_album()
     carry_without_switching()
+    if each(false, true) {
+      file_details.make_hard_link("lib/a/thumbnails/s.p.ppm", "backup")
+    }
+
     expect run_command("{two_sizes} --dry-run").stdout.starts_with(
       "thumbnails take 12380 bytes now\n"
         + "would switch a: it needs 4142 bytes of room, and frees 4142\n"
@@ -97,12 +233,13 @@ test "whenever in the staging a carried thumbnail is spoiled, it isn't shown" wi
   set_time_limit(120s)
   with_tool(() => {
     new = add_converted_album()
-    carry_without_switching()
-    (meddling, operation) = (each(Meddling.all), each(1..=200))
+    (command, is_begun) = each((carry_over, false), (carry_over, true), (two_sizes, true))
+    if is_begun { carry_without_switching() }
+    (meddling, operation) = (each(Meddling.all), each(1..=300))
     (result, was_staging) = sim.pause_at_file_operation(
       operation,
       1m,
-      () => run_command(two_sizes),
+      () => run_command(command),
       _ => {
         is_staging = not machine.files_in("lib/a").any((path, _) => path.ends_with("/m.p.ppm"))
         if is_staging {
@@ -112,7 +249,7 @@ test "whenever in the staging a carried thumbnail is spoiled, it isn't shown" wi
         is_staging
       },
     )
-    if operation == 200 { expect was_staging != true }  // So no operation was left out.
+    if operation == 300 { expect was_staging != true }  // So no operation was left out.
 
     expect result.exit_code == 0 and read_shown("a") == new and not has_staging("a")
     expect io.read("lib/a/originals/p.ppm") == gradient(2, 2)

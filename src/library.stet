@@ -16,6 +16,7 @@ const max_idle_rounds = 3
 type Run {
   library: read io.Folder,
   formats: [Format],
+  may_carry: Bool,
   ledger: Ledger,
   report: Report,
   // For each album, the number of tries during which it changed, over all its turns.
@@ -28,7 +29,7 @@ fn Run.tries_spent(self, name: Str) -> Int { @spoiled_tries.get(name) else 0 }
 // with what it has staged.
 type Turn = settled | postponed(Cost)
 
-pub fn convert(library: io.Folder, formats: [Format], budget: Size?) -> Report {
+pub fn convert(library: io.Folder, formats: [Format], budget: Size?, may_carry: Bool) -> Report {
   claim never uses album.Job.convert except [Run.try_to_switch]
   claim before Ledger.room(ledger, _) { ledger.budget == budget }
 
@@ -37,8 +38,8 @@ pub fn convert(library: io.Folder, formats: [Format], budget: Size?) -> Report {
     last survey.all_albums returned surveys and Run.sort_out(surveys: surveys) returned _
   }
 
-  var run = Run { library, formats, ledger: Ledger(budget), report: Report() }
-  var waiting = run.sort_out(survey.all_albums(library, formats))
+  var run = Run { library, formats, may_carry, ledger: Ledger(budget), report: Report() }
+  var waiting = run.sort_out(survey.all_albums(library, formats, may_carry))
   is_room_known = run.ledger.is_room_known()
   if is_room_known { waiting = run.switch_all_that_fit(waiting) }
 
@@ -223,7 +224,7 @@ fn Run.try_to_switch(edit self, name: Str) -> Turn {
   }
 
   folder = @library.subfolder(name)
-  job = album.job_for(folder, @formats) else {
+  job = album.job_for(folder, @formats, @may_carry) else {
     @report.add_up_to_date()
     return :settled
   }
@@ -237,7 +238,7 @@ fn Run.try_to_switch(edit self, name: Str) -> Turn {
   // The space counts as taken until a measurement shows that it's free again.
   @ledger.record(name, Usage { ..usage, staged: cost.new - cost.carried })
   job.convert(folder, @formats)
-  @report.add_switched(name, job.missing().size, job.reusable.size)
+  @report.add_switched(name, job.counts())
   :settled
 }
 

@@ -10,7 +10,7 @@ test "an album whose own disk is full doesn't keep the budget from another" {
   // The library's disk is asked twice, and then a's. The budget has room for one album.
   for free in [1 << 20, 1 << 20, 0] { Disk.free_space.answer_next(:ok(free)) }
   format = Format.read("small=2x2") else panic("it's valid")
-  _ = convert(io.Folder.open_to_edit("lib"), [format], 9000)
+  _ = convert(io.Folder.open_to_edit("lib"), [format], 9000, may_carry: false)
   expect not io.exists("lib/a/thumbnails") and io.exists("lib/b/thumbnails/small.0.ppm")
 }
 
@@ -44,7 +44,9 @@ test "a run ends however busy an album with a full disk of its own is" {
   format = Format.read("small=2x2") else panic("it's valid")
   folder = io.Folder.open_to_edit("lib")
   activity = each(Activity.all)
-  (_, has_ended) =
-    tasks.race(() => convert(folder, [format], none), () => activity.repeat_until_canceled())
+  (_, has_ended) = tasks.race(
+    () => convert(folder, [format], none, may_carry: false),
+    () => activity.repeat_until_canceled(),
+  )
   expect has_ended and not io.exists("lib/a/thumbnails/small.0.ppm")
 }

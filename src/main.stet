@@ -1,4 +1,4 @@
-// rethumb LIBRARY --size LABEL=WIDTHxHEIGHT... [--budget BYTES] [--dry-run]
+// rethumb LIBRARY --size LABEL=WIDTHxHEIGHT... [--budget BYTES] [--carry-over] [--dry-run]
 import cli
 import io
 import settings
@@ -16,6 +16,7 @@ claim never uses files except [
   io.Folder.lock,
   staging.prepare,
   staging.add,
+  staging.share,
   staging.match_thumbnail,
   staging.sync_carried,
   staging.switch,
@@ -25,6 +26,7 @@ claim never uses files except [
 // So the claims on Job.convert cover all that's ever staged or shown.
 claim never uses staging.prepare except [album.Job.convert]
 claim never uses staging.add except [album.Job.convert]
+claim never uses staging.share except [album.Job.convert]
 claim never uses staging.match_thumbnail except [album.Job.convert]
 claim never uses staging.switch except [album.Job.convert]
 claim never uses album.Job.convert except [library.convert]
@@ -34,6 +36,7 @@ data Options {
   library: cli.File,  // the folder that has a folder for each album
   sizes: Style,       // a size to make, such as small=160x160
   budget: Budget?,    // the most that all thumbnails, old and new, may take at once, such as 20G
+  carry_over: Bool,   // keep the shown thumbnails that are already right, and make only the rest
   dry_run: Bool,      // print the plan, and change nothing
 }
 
@@ -59,8 +62,8 @@ fn run(options: Options) -> Report {
     library.convert never called and io.Folder.open_to_edit never called
   }
 
-  claim before library.convert(_, formats, limit) {
-    formats == options.sizes and limit == options.budget?.bytes
+  claim before library.convert(_, formats, limit, may_carry) {
+    formats == options.sizes and limit == options.budget?.bytes and may_carry == options.carry_over
   }
 
   path = options.library.path()
@@ -68,11 +71,11 @@ fn run(options: Options) -> Report {
   if options.dry_run {
     folder = io.Folder.open_to_read(path)
     _lock = folder.lock(0s, shared: true)
-    preview.show(folder, options.sizes, budget)
+    preview.show(folder, options.sizes, budget, options.carry_over)
   } else {
     folder = io.Folder.open_to_edit(path)
     _lock = folder.lock(0s)
-    library.convert(folder, options.sizes, budget)
+    library.convert(folder, options.sizes, budget, options.carry_over)
   }
 }
 

@@ -6,12 +6,12 @@ import ./space { Ledger }
 import ./style { Format }
 import ./survey
 
-pub fn show(library: io.Folder, formats: [Format], budget: Size?) -> Report {
+pub fn show(library: io.Folder, formats: [Format], budget: Size?, may_carry: Bool) -> Report {
   claim never uses files except [files.read]
 
   var ledger = Ledger(budget), report = Report(is_preview: true)
   var waiting = List<Candidate>(), leftovers = 0
-  for found in survey.all_albums(library, formats) {
+  for found in survey.all_albums(library, formats, may_carry) {
     ledger.record(found.album, found.usage)
     if found.usage is some(usage) { leftovers += usage.staged }
     match found.finding {

@@ -17,9 +17,13 @@ pub fn Report.add_planned(edit self, album: Str, need: Int, freed: Int) {
   Console.line("would switch {album}: it needs {need} bytes of room, and frees {freed}")
 }
 
-pub fn Report.add_switched(edit self, album: Str, made: Int, reused: Int) {
+// Where an album's new thumbnails came from.
+pub data Counts { made: Int, reused: Int, carried: Int }
+
+pub fn Report.add_switched(edit self, album: Str, counts: Counts) {
   @switched += 1
-  Console.line("switched {album}: {made} made, {reused} reused")
+  line: LogLine = "switched {album}: {counts.made} made, {counts.reused} reused"
+  Console.line(if counts.carried > 0 { "{line}, {counts.carried} carried over" } else { line })
 }
 
 pub fn Report.add_up_to_date(edit self) { @up_to_date += 1 }

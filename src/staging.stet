@@ -186,6 +186,21 @@ fn create_draft(album: io.Folder, draft: Str, name: Str, older: Predecessors) ->
   file
 }
 
+// Gives a shown thumbnail the same name in the staging folder.
+pub fn share(album: io.Folder, name: Str) {
+  claim never uses files except [file_details.make_hard_link_in]
+  claim before file_details.make_hard_link_in(folder, from, to) {
+    identical(folder, album)
+      and from == "thumbnails/{name}"
+      and to == ".thumbnails.staged/{name}"
+      and is_staged(to)
+  }
+
+  claim if succeeds { file_details.make_hard_link_in returned _ }
+
+  file_details.make_hard_link_in(album, "{shown}/{name}", staged_path(name))
+}
+
 // Shows the staged thumbnails. The `clear` that follows makes that durable.
 pub fn switch(album: io.Folder) {
   claim never uses files except [

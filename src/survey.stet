@@ -11,12 +11,12 @@ pub type Finding = up_to_date | waiting(cost: Cost, reusable: Set<Text>) | unrea
 // `usage` is none if the album's thumbnails couldn't even be measured.
 pub data Survey { album: Text, usage: Usage?, finding: Finding }
 
-pub fn all_albums(library: io.Folder, formats: [Format]) -> List<Survey> {
+pub fn all_albums(library: io.Folder, formats: [Format], may_carry: Bool) -> List<Survey> {
   claim if succeeds {
     last album_names returned names and result.map(one => one.album) == names
   }
 
-  album_names(library).map(name => one_album(library, name, formats))
+  album_names(library).map(name => one_album(library, name, formats, may_carry))
 }
 
 fn album_names(library: io.Folder) -> List<Text> {
@@ -40,7 +40,7 @@ fn album_names(library: io.Folder) -> List<Text> {
 // A library that's at the top of a disk has that disk's lost+found, which only root can open.
 fn is_album_name(name: Str) -> Bool { not name.starts_with(".") and name != "lost+found" }
 
-fn one_album(library: io.Folder, name: Str, formats: [Format]) -> Survey {
+fn one_album(library: io.Folder, name: Str, formats: [Format], may_carry: Bool) -> Survey {
   claim result.album == name
   claim every space.measure returned taken { result.usage == taken }
   claim if space.measure failed _ { result.usage is none }
@@ -55,7 +55,7 @@ fn one_album(library: io.Folder, name: Str, formats: [Format]) -> Survey {
 
     usage = space.measure(folder)
     measured = usage
-    match find_job(folder, formats) {
+    match find_job(folder, formats, may_carry) {
       some(job) => :waiting(job.cost(usage), job.reusable)
       none => :up_to_date
     }
@@ -67,10 +67,10 @@ fn one_album(library: io.Folder, name: Str, formats: [Format]) -> Survey {
 }
 
 // An album that changes just as it's surveyed mustn't lose its place in the plan.
-fn find_job(folder: io.Folder, formats: [Format]) -> album.Job? {
+fn find_job(folder: io.Folder, formats: [Format], may_carry: Bool) -> album.Job? {
   for _ in 1..album.max_tries {
-    return album.job_for(folder, formats) catch Changed(_) { continue }
+    return album.job_for(folder, formats, may_carry) catch Changed(_) { continue }
   }
 
-  album.job_for(folder, formats)
+  album.job_for(folder, formats, may_carry)
 }
