@@ -1,9 +1,11 @@
 // These tests run the real main on a simulated machine.
 import sim
-import server/scenarios { CommandResult, main_host, run_command, write_file }
+import tasks
+import server/scenarios { CommandResult, kill, main_host, power_loss, run_command, write_file }
 import ./machine { Files, has_staging, is_drafting, run_beside_service }
 import ./main
 import ./samples { gradient }
+import ./style
 
 // Each of these thumbnails takes a block, and 46 bytes for its name.
 const one_size = "lib --size s=2x2"
@@ -253,5 +255,154 @@ test "whenever in the staging a carried thumbnail is spoiled, it isn't shown" wi
 
     expect result.exit_code == 0 and read_shown("a") == new and not has_staging("a")
     expect io.read("lib/a/originals/p.ppm") == gradient(2, 2)
+  })
+}
+
+test "the last check notices a carried thumbnail that was spoiled since it was read"
+    with scenarios {
+  with_tool(() => {
+    _ = add_converted_album()
+    album = io.Folder.open_to_edit("lib/a")
+    format = style.Format.read("s=2x2") else panic("it's valid")
+    picture = pictures.read_all(album, [format])[0]
+    found = Found {
+      recipe: picture.recipes[0],
+      source: picture.fingerprint(album),
+      stat: album.stat("thumbnails/s.p.ppm") else panic("it's there"),
+    }
+
+    staging.prepare(album)
+    found.carry(album)
+    checked = found.check(album, false, none)
+    _ = tasks.sleep(1s)
+    each(Meddling.all).apply()
+    expect found.check(album, false, checked) fails Changed {}
+  })
+}
+
+// Gives an album the pictures 0 to 2, each with a right thumbnail in one size. Then it adds the
+// other size, and calls `serve` with each picture's name as its thumbnail is drafted.
+fn add_size_beside(serve: fn(Str)) -> CommandResult {
+  var waiting: List<Text> = ["0", "1", "2"]
+  for name in waiting { write_file("lib/a/originals/{name}", gradient(2, 2)) }
+  _ = run_command(one_size)
+  run_beside_service(carry_over, () => {
+    if waiting.find_where(name => is_drafting("a", name)) is some(at) { serve(waiting.remove(at)) }
+  })
+}
+
+type Touch = chmod | rewrite_alike | replace_alike | remove | link
+
+test "new permissions are no change to a carried thumbnail, but anything else is" with scenarios {
+  with_tool(() => {
+    touch = each(Touch.all)
+    path: Path = "lib/a/thumbnails/s.0"
+    result = add_size_beside(drafted => if drafted == "2" {
+      {
+        match touch {
+          :chmod => file_details.chmod(path, 0o600)
+          :rewrite_alike => io.open_to_write(path).write_at(0, "P")
+          :replace_alike => io.save(path, io.read(path))
+          :remove => io.remove(path)
+          :link => file_details.make_hard_link(path, "backup")
+        }
+      } catch e {
+        panic("{e}")
+      }
+    })
+
+    expect result == switched(match touch {
+      :chmod => "3 made, 0 reused, 3 carried over"
+      :rewrite_alike => "0 made, 3 reused, 3 carried over"
+      :replace_alike | :remove => "0 made, 4 reused, 2 carried over"
+      :link => "1 made, 3 reused, 2 carried over"
+    })
+
+    if touch is :chmod { expect identity_of(path).1 == 0o600 }
+  })
+}
+
+test "an album whose carried thumbnails keep changing gets three tries" with scenarios {
+  with_tool(() => {
+    for i in 0..4 { write_file("lib/a/originals/{i}", gradient(2, 2)) }
+    _ = run_command(one_size)
+    write_file("lib/a/thumbnails/s.0", "old")
+
+    // Each try has to make the one that was spoiled in the try before.
+    changes = each(2, 3)
+    var spoiled = 0
+    result = run_beside_service("{one_size} --carry-over", () => {
+      if spoiled < changes and is_drafting("a", "{spoiled}") {
+        spoiled += 1
+        io.open_to_write("lib/a/thumbnails/s.{spoiled}").write_at(0, "X") catch e { panic("{e}") }
+      }
+    })
+
+    expect not has_staging("a")
+      and result
+        == if changes < 3 {
+          switched("1 made, 2 reused, 1 carried over")
+        } else {
+          kept("it changed while it was being converted")
+        }
+  })
+}
+
+test "after a kill at any point, a carried file is intact, and the budget is still enough"
+    with scenarios {
+  set_time_limit(120s)
+  with_tool(() => {
+    new = add_converted_album()
+    file_details.chmod("lib/a/thumbnails/s.p.ppm", 0o640)
+    (before, identity) = (read_shown("a"), identity_of("lib/a/thumbnails/s.p.ppm"))
+    tight = "{carry_over} --budget {8238 + 8284}"
+    operation = each(1..=400)
+    (_, killed) = sim.pause_at_file_operation(operation, 1m, () => run_command(tight), _ => kill())
+    if operation == 400 { expect killed is none }  // So no operation was left out.
+
+    expect read_shown("a") == before or read_shown("a") == new
+    expect identity_of("lib/a/thumbnails/s.p.ppm") == identity
+    usage = run_command("{two_sizes} --dry-run").stdout
+    expect usage.words().get(2)?.to_int() is some(bytes) and bytes <= 8238 + 8284
+
+    expected = if read_shown("a") == new {
+      CommandResult { stdout: "0 switched, 1 up to date, 0 kept\n" }
+    } else if io.exists("lib/a/.thumbnails.staged/m.p.ppm") {
+      switched("0 made, 1 reused, 1 carried over")
+    } else {
+      switched("1 made, 0 reused, 1 carried over")
+    }
+
+    expect run_command(tight) == expected and read_shown("a") == new and not has_staging("a")
+    expect identity_of("lib/a/thumbnails/s.p.ppm") == identity
+  })
+}
+
+test "whatever fails while carrying over, an album is all old or all new" with scenarios {
+  set_time_limit(120s)
+  with_tool(() => {
+    new = add_converted_album()
+    file_details.chmod("lib/a/thumbnails/s.p.ppm", 0o640)
+    io.sync_tree("lib")
+    before = read_shown("a")
+
+    first = simulate(() => run_command(carry_over))
+    power_loss()
+    expect read_shown("a") == new or (read_shown("a") == before and first.exit_code != 0)
+    expect identity_of("lib/a/thumbnails/s.p.ppm").1 == 0o640
+    expect run_command(carry_over).exit_code == 0 and read_shown("a") == new
+  })
+}
+
+test "a carried thumbnail survives a power cut, though its writer didn't sync it" with scenarios {
+  with_tool(() => {
+    new = add_converted_album()
+    path: Path = "lib/a/thumbnails/s.p.ppm"
+    right = io.read(path)
+    io.save(path, "")
+    io.open_to_write(path).write_at(0, right)
+    expect run_command(carry_over) == switched("1 made, 0 reused, 1 carried over")
+    main_host().edit_disk(disk => disk.restart(each(0..4)))
+    expect read_shown("a") == new
   })
 }
