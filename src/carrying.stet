@@ -36,12 +36,23 @@ pub fn has_no_other_link(album: io.Folder, name: Str, is_shared: Bool) -> Bool {
   file_details.metadata_in(album, "{shown}/{name}")?.links == if is_shared { 2 } else { 1 }
 }
 
+// The disk has no hard links, or won't give this user one to a thumbnail.
+pub data CannotShare {}
+
+pub CannotShare is Shown {
+  fn text(self) -> LogLine { "its thumbnails can't be given a second name" }
+}
+
 // Gives the shown file that was found its name in the staging folder.
 pub fn Found.carry(self, album: io.Folder) {
   name = @recipe.name
   staging.share(album, name) catch e {
     if album.stat("{shown}/{name}") != @stat { fail Changed {} }
-    fail e
+    match e.reason {
+      :denied | :unsupported | :cross_device | :invalid => fail CannotShare {}
+      :missing if album.exists(staged) => fail Changed {}  // It was moved away and back.
+      else => fail e
+    }
   }
 
   if album.stat("{staged}/{name}") != @stat { fail Changed {} }

@@ -406,3 +406,107 @@ test "a carried thumbnail survives a power cut, though its writer didn't sync it
     expect read_shown("a") == new
   })
 }
+
+test "an album that can't share its files is planned at the full cost" with scenarios {
+  with_tool(() => {
+    new = add_converted_album()
+    main_host().edit_disk(disk => { disk.supports_links = false })
+    expect run_command("{carry_over} --budget {8238 + 12_379}")
+      == kept("it needs 12380 bytes of room, and 12379 are left")
+    expect not has_staging("a")
+    expect run_command("{carry_over} --budget {8238 + 12_380}") == switched("2 made, 0 reused")
+    expect read_shown("a") == new
+  })
+}
+
+test "an album that can't share more files reuses those that a killed run did" with scenarios {
+  with_tool(() => {
+    write_file("lib/a/originals/q.ppm", gradient(2, 2))
+    new = add_converted_album()
+    carry_without_switching()
+    main_host().edit_disk(disk => { disk.supports_links = false })
+    expect run_command(carry_over) == switched("3 made, 1 reused") and read_shown("a") == new
+  })
+}
+
+test "a link that's refused spends no try" with scenarios {
+  with_tool(() => {
+    main_host().edit_disk(disk => { disk.supports_links = false })
+    write_file("lib/a/originals/0", gradient(2, 2))
+    _ = run_command(one_size)
+    uploads = each(2, 3)
+    var newest = 0
+    result = run_beside_service(carry_over, () => {
+      if newest < uploads and is_drafting("a", "{newest}") {
+        newest += 1
+        write_file("lib/a/originals/{newest}", gradient(2, 2))
+      }
+    })
+
+    expect result
+      == if uploads < 3 {
+        switched("2 made, 4 reused")
+      } else {
+        kept("it changed while it was being converted")
+      }
+  })
+}
+
+test "however many albums are refused links, as many switch as without the option" with scenarios {
+  set_time_limit(120s)
+  with_tool(() => {
+    main_host().edit_disk(disk => { disk.supports_links = false })
+    for n, count in [2, 1, 3, 1, 2] {
+      for i in 0..count { write_file("lib/{n}/originals/{i}.ppm", gradient(2, 2)) }
+    }
+
+    (first, second, files) = each((one_size, two_sizes, 9), (two_sizes, one_size, 18))
+    _ = run_command(first)
+    tight = "{second} --budget {5 * 4096 + files * 4142 + each(0..=14) * 4142}"
+    foretold = run_command("{tight} --dry-run").stdout
+    totals = run_command("{tight} --carry-over").stdout.lines().last() else panic("it printed them")
+    expect foretold.ends_with("{totals}\n")
+  })
+}
+
+test "an album that's refused a link doesn't lose its room to the next in the plan" with scenarios {
+  with_tool(() => {
+    _ = add_converted_album()
+    write_file("lib/b/originals/p.ppm", gradient(2, 2))
+    main_host().edit_disk(disk => { disk.supports_links = false })
+    expect run_command("{carry_over} --budget {2 * 12_380}") == CommandResult {
+      stdout: "switched a: 2 made, 0 reused\nswitched b: 2 made, 0 reused\n"
+        + "2 switched, 0 up to date, 0 kept\n",
+    }
+  })
+}
+
+test "an album that's refused any of its links carries nothing" with scenarios {
+  with_tool(() => {
+    write_file("lib/a/originals/q.ppm", gradient(2, 2))
+    new = add_converted_album()
+    operation = each(1..=300)
+    (result, was_linking) = sim.pause_at_file_operation(
+      operation,
+      1m,
+      () => run_command(carry_over),
+      _ => {
+        main_host().edit_disk(disk => { disk.supports_links = false })
+        {
+          not io.exists("lib/a/.thumbnails.staged/m.q.ppm") and not read_shown("a").has("m.p.ppm")
+        } catch e {
+          panic("{e}")
+        }
+      },
+    )
+    if operation == 300 { expect was_linking != true }  // So no operation was left out.
+
+    counts = if was_linking == true {
+      "4 made, 0 reused"
+    } else {
+      "1 made, 0 reused, 3 carried over"
+    }
+
+    expect result == switched(counts) and read_shown("a") == new
+  })
+}

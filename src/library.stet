@@ -1,6 +1,7 @@
 // Converts all the albums in a library. What goes wrong in one doesn't stop the others.
 import io
 import ./album
+import ./carrying { CannotShare }
 import ./pictures { Changed }
 import ./plan { Candidate, Cost }
 import ./report { Report }
@@ -21,6 +22,8 @@ type Run {
   report: Report,
   // For each album, the number of tries during which it changed, over all its turns.
   spoiled_tries: Map<Text, Int> = Map(),
+  // The albums that were refused a link, and go on as they would without `may_carry`.
+  refused: Set<Text> = Set(),
 }
 
 fn Run.tries_spent(self, name: Str) -> Int { @spoiled_tries.get(name) else 0 }
@@ -114,9 +117,11 @@ fn Run.switch_all_that_fit(edit self, take waiting: List<Candidate>) -> List<Can
     chosen = plan.order(eligible, @ledger.room(@library))
     if chosen.is_empty() { return waiting }
     turns = plan.first_round(chosen)
+    refusals = @refused.size
     rest = @take_turns(turns, waiting)
-    idle_rounds = if rest.size < waiting.size { 0 } else { idle_rounds + 1 }
-    if rest == waiting or idle_rounds >= max_idle_rounds {
+    is_idle = rest.size == waiting.size and @refused.size == refusals
+    idle_rounds = if is_idle { idle_rounds + 1 } else { 0 }
+    if is_idle and (rest == waiting or idle_rounds >= max_idle_rounds) {
       for one in turns { sitting_out.add(one.album) }
     } else {
       sitting_out = Set()
@@ -136,10 +141,14 @@ fn Run.discard_what_is_in_the_way(edit self, edit waiting: List<Candidate>) {
   }
 }
 
-// Returns the albums that are still waiting.
+// Returns the albums that are still waiting. It stops at one that's refused a link, since those
+// after it could spend the room that it now needs.
 fn Run.take_turns(edit self, turns: [Candidate], waiting: [Candidate]) -> List<Candidate> {
-  claim every one in turns { Run.take_turn(name: one.album) called }
+  claim if @refused.size == (old @refused).size {
+    every one in turns { Run.take_turn(name: one.album) called }
+  }
 
+  refusals = @refused.size
   var costs = Map.of(waiting, one => (one.album, one.cost))
   for one in turns {
     spent = @tries_spent(one.album)
@@ -147,12 +156,15 @@ fn Run.take_turns(edit self, turns: [Candidate], waiting: [Candidate]) -> List<C
       :settled => _ = costs.swap_remove(one.album)
       // A try that a change spoiled has staged more than the plan knew of.
       :postponed(cost) if @tries_spent(one.album) > spent => costs[one.album] = cost
+      :postponed(cost) if @refused.size != refusals => costs[one.album] = cost
       // What couldn't be discarded isn't counted on again, or the rounds might never end.
       :postponed(cost) => costs[one.album] = Cost {
         ..cost,
         staged: min(cost.staged, one.cost.staged),
       }
     }
+
+    if @refused.size != refusals { break }
   }
 
   waiting.filter_map(one => costs.get(one.album).map(cost => Candidate { ..one, cost }))
@@ -181,7 +193,9 @@ fn Run.try_while_it_changes(edit self, name: Str) -> Turn {
   }
 
   while @tries_spent(name) < album.max_tries {
-    return @try_to_switch(name) catch Changed(_) {
+    return @try_to_switch(name) catch e {
+      if e is CannotShare(_) { return @give_up_carrying(name) }
+      if e is not Changed(_) { fail e }
       @spoiled_tries.increment(name)
       continue
     }
@@ -190,6 +204,26 @@ fn Run.try_while_it_changes(edit self, name: Str) -> Turn {
   // If the last change left it unreadable, that's the reason to give.
   _ = album.read_pictures(@library.subfolder(name), @formats)
   fail Changed {}
+}
+
+// Its cost without the option is found as the run's first survey would have, which spends no try.
+fn Run.give_up_carrying(edit self, name: Str) -> Turn {
+  @refused.add(name)
+  folder = @library.subfolder(name)
+  job = survey.find_job(folder, @formats, may_carry: false) else {
+    @report.add_up_to_date()
+    return :settled
+  }
+
+  :postponed(job.cost(@measure_for(name, folder, job)))
+}
+
+// Removes what the job can't reuse, and records the space that the album then takes.
+fn Run.measure_for(edit self, name: Str, folder: io.Folder, job: album.Job) -> Usage {
+  staging.clear(folder, job.reusable)
+  usage = space.measure(folder)
+  @ledger.record(name, usage)
+  usage
 }
 
 // The album is surveyed again, since hours may have passed since the plan was made.
@@ -224,20 +258,23 @@ fn Run.try_to_switch(edit self, name: Str) -> Turn {
   }
 
   folder = @library.subfolder(name)
-  job = album.job_for(folder, @formats, @may_carry) else {
+  job = album.job_for(folder, @formats, @may_carry and not @refused.has(name)) else {
     @report.add_up_to_date()
     return :settled
   }
 
-  staging.clear(folder, job.reusable)
-  usage = space.measure(folder)
-  @ledger.record(name, usage)
+  usage = @measure_for(name, folder, job)
   cost = job.cost(usage)
   if cost.need() > @ledger.room(folder) { return :postponed(cost) }
 
   // The space counts as taken until a measurement shows that it's free again.
   @ledger.record(name, Usage { ..usage, staged: cost.new - cost.carried })
-  job.convert(folder, @formats)
+  job.convert(folder, @formats) catch CannotShare(e) {
+    // A run without the option wouldn't have made this try's other links either.
+    staging.clear(folder, job.reusable)
+    fail e
+  }
+
   @report.add_switched(name, job.counts())
   :settled
 }

@@ -50,3 +50,16 @@ test "a run ends however busy an album with a full disk of its own is" {
   )
   expect has_ended and not io.exists("lib/a/thumbnails/small.0.ppm")
 }
+
+test "a link that fails keeps its album only if the disk is full or faulty" {
+  Fs.files["lib/a/originals/0.ppm"] = gradient(8, 4)
+  formats = ["s=2x2", "m=1x1"].map(text => Format.read(text) else panic("it's valid"))
+  folder = io.Folder.open_to_edit("lib")
+  _ = convert(folder, formats[..1], none, may_carry: false)
+
+  reason =
+    each<system.FsError>(:denied, :unsupported, :cross_device, :invalid, :missing, :full, :other)
+  FileControl.link_in.answer_next(:failed(reason))
+  _ = convert(folder, formats, none, may_carry: true)
+  expect io.exists("lib/a/thumbnails/m.0.ppm") == (reason is not :full | :other)
+}

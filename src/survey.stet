@@ -67,7 +67,7 @@ fn one_album(library: io.Folder, name: Str, formats: [Format], may_carry: Bool) 
 }
 
 // An album that changes just as it's surveyed mustn't lose its place in the plan.
-fn find_job(folder: io.Folder, formats: [Format], may_carry: Bool) -> album.Job? {
+pub fn find_job(folder: io.Folder, formats: [Format], may_carry: Bool) -> album.Job? {
   for _ in 1..album.max_tries {
     return album.job_for(folder, formats, may_carry) catch Changed(_) { continue }
   }
