@@ -4,6 +4,7 @@ import tasks
 import server/scenarios { CommandResult, kill, main_host, power_loss, run_command, write_file }
 import ./machine { Files, has_staging, is_drafting, run_beside_service }
 import ./main
+import ./model
 import ./samples { gradient }
 import ./style
 
@@ -29,10 +30,13 @@ fn add_converted_album() -> Files {
   new
 }
 
-// Leaves s.p.ppm as a run would that was killed once it had carried that over.
-fn carry_without_switching() {
-  io.make_folders("lib/a/.thumbnails.staged")
-  file_details.make_hard_link("lib/a/thumbnails/s.p.ppm", "lib/a/.thumbnails.staged/s.p.ppm")
+// Leaves a thumbnail as a run would that was killed once it had carried that over.
+fn carry_without_switching(album: Str = "a", name: Str = "s.p.ppm") {
+  io.make_folders("lib/{album}/.thumbnails.staged")
+  file_details.make_hard_link(
+    "lib/{album}/thumbnails/{name}",
+    "lib/{album}/.thumbnails.staged/{name}",
+  )
 }
 
 fn switched(counts: Str) -> CommandResult {
@@ -508,5 +512,43 @@ test "an album that's refused any of its links carries nothing" with scenarios {
     }
 
     expect result == switched(counts) and read_shown("a") == new
+  })
+}
+
+type Room = Int where -1 <= it <= 20  // This is in half blocks.
+
+test "a run that carries files over agrees with a plain model of the library" (
+  albums: [model.Album; 4],
+  were_killed: [Bool; 4],
+  room: Room,
+) with scenarios {
+  set_time_limit(120s)
+  with_tool(() => {
+    model.set_up(albums)
+    for n, one in albums {
+      if one.start is :half_right and were_killed[n] {
+        carry_without_switching("{n}", "small.0.ppm")
+      }
+    }
+
+    before = List.filled_by(albums.size, n => read_shown("{n}"))
+    budget = model.shown_bytes(albums) + room * 2048
+    most = model.most_that_can_switch(albums, budget, carries: true)
+    up_to_date = albums.count(one => one.start is :up_to_date)
+    totals = "{most} switched, {up_to_date} up to date, {albums.size - most - up_to_date} kept\n"
+
+    command = "{model.command} --carry-over --budget {budget}"
+    expect run_command("{command} --dry-run").stdout.ends_with(totals)
+    result = run_command(command)
+    expect result.stdout.ends_with(totals)
+    for n, one in albums {
+      if result.stdout.contains("switched {n}:") {
+        expect one.is_all_new(read_shown("{n}"))
+      } else {
+        expect read_shown("{n}") == before[n]
+      }
+
+      expect not has_staging("{n}")
+    }
   })
 }

@@ -3,7 +3,9 @@ import io
 import server/scenarios { remove_file, run_command, write_file }
 import ./machine { Files, add_album, shown, stage_without_switching }
 
-pub type Start = fresh | half_staged | up_to_date | unreadable
+// An album that's `half_right` also shows its new small thumbnails. So does one that's
+// `half_copied`, and it has staged copies of them too.
+pub type Start = fresh | half_staged | up_to_date | unreadable | half_right | half_copied
 pub type PictureCount = Int where 1 <= it <= 3
 pub type Blocks = Int where 0 <= it <= 7
 pub type Column = Int where 0 <= it < 8
@@ -28,6 +30,17 @@ pub fn set_up(albums: [Album]) {
         for i in 0..album.pictures { remove_file("lib/{n}/.thumbnails.staged/wide.{i}.ppm") }
       }
       :up_to_date => _ = run_command(command)
+      :half_right | :half_copied => {
+        before = shown("{n}")
+        _ = run_command("lib --size small=4x4")
+        if album.start is :half_copied {
+          for name, file in shown("{n}") { write_file("lib/{n}/.thumbnails.staged/{name}", file) }
+        }
+
+        for name, file in before {
+          write_file("lib/{n}/thumbnails/{name.replace("small", "older")}", file)
+        }
+      }
       :unreadable => write_file("lib/{n}/originals/0.ppm", "JFIF")
     }
 
@@ -38,8 +51,16 @@ pub fn set_up(albums: [Album]) {
   for n in 0..albums.size { io.rename("lib/.{n}", "lib/{n}") }
 }
 
+// How many of its new thumbnails an album that's waiting already shows.
+pub fn Album.right(self) -> Int {
+  if @start is :half_right | :half_copied { @pictures } else { 0 }
+}
+
 // A file of one block that's named small.0.ppm takes 4,150 bytes, and wide.0.ppm 4,148.
-fn Album.old_bytes(self) -> Int { 4096 + @pictures * (@old_blocks * 4096 + 54) }
+fn Album.old_bytes(self) -> Int {
+  4096 + @pictures * (@old_blocks * 4096 + 54) + @right() * 4150
+}
+
 fn Album.new_bytes(self) -> Int { 4096 + @pictures * (4150 + 4148) }
 
 pub fn shown_bytes(albums: [Album]) -> Int {
@@ -51,13 +72,14 @@ pub fn shown_bytes(albums: [Album]) -> Int {
 }
 
 // Tries every order. What's staged makes no difference, since it can always be removed.
-pub fn most_that_can_switch(albums: [Album], budget: Int) -> Int {
+pub fn most_that_can_switch(albums: [Album], budget: Int, carries: Bool = false) -> Int {
   var most = 0
   for n, album in albums {
-    if album.start is :fresh | :half_staged and shown_bytes(albums) + album.new_bytes() <= budget {
+    need = album.new_bytes() - (if carries { album.right() * 4096 } else { 0 })
+    if album.start is not :up_to_date | :unreadable and shown_bytes(albums) + need <= budget {
       var later = copy albums
       later[n].start = :up_to_date
-      most = max(most, 1 + most_that_can_switch(later, budget))
+      most = max(most, 1 + most_that_can_switch(later, budget, carries))
     }
   }
 
