@@ -152,23 +152,26 @@ pub fn Job.cost(self, usage: Usage) -> Cost {
     }
   })
 
+  // Space that a carried file still takes isn't counted as freed.
+  claim result.freed() + @recipes().sum(recipe => {
+    if @carried.has(recipe.name) { recipe.file_size().round_up(4096) } else { 0 }
+  }) == usage.shown
+
   all = @recipes()
   reused = all.filter(recipe => @reusable.has(recipe.name))
+  shared =
+    all.sum(recipe => if @reusable.has(recipe.name) { saved_by(@carried, recipe) } else { 0 })
   Cost {
     new: space.planned(all),
     shown: usage.shown,
-    carried: blocks_among(all, @carried),
-    carriable: blocks_among(all, @carriable),
-    staged: if reused.is_empty() {
-      0
-    } else {
-      space.planned(reused) - blocks_among(reused, @carried)
-    },
+    carried: all.sum(recipe => saved_by(@carried, recipe)),
+    staged: if reused.is_empty() { 0 } else { space.planned(reused) - shared },
+    carriable: all.sum(recipe => saved_by(@carriable, recipe)),
   }
 }
 
-fn blocks_among(recipes: [Recipe], files: Map<Text, Found>) -> Size {
-  space.without_names(recipes.filter(recipe => files.has(recipe.name)))
+fn saved_by(carried: Map<Text, Found>, recipe: Recipe) -> Int {
+  if carried.has(recipe.name) { space.without_name(recipe) } else { 0 }
 }
 
 // Expects only the reusable thumbnails to be staged. If this fails, the album still shows its old
@@ -185,7 +188,14 @@ pub fn Job.convert(self, album: io.Folder, formats: [Format]) {
       and every picture in current { pictures.has_every_size(picture, formats) }
   }
 
-  // That last look comes after all the staging, which may take hours.
+  // No carried file is shown unless it was checked again, and none is given permissions.
+  claim before staging.switch(_) {
+    Found.check never failed and every _, found in @carried { Found.check(found) returned _ }
+  }
+
+  claim before staging.match_thumbnail(_, name) { not @carried.has(name) }
+
+  // That last look at the pictures comes after all the staging, which may take hours.
   claim before pictures.read_all(_) {
     every picture in @pictures { Job.stage(picture: picture) returned _ }
   }

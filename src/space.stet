@@ -15,10 +15,8 @@ pub fn planned(recipes: [Recipe]) -> Size {
   block + recipes.sum(recipe => file_bytes(recipe.name, recipe.file_size()))
 }
 
-// Returns the space for these thumbnails' contents, which a second name doesn't take again.
-pub fn without_names(recipes: [Recipe]) -> Size {
-  recipes.sum(recipe => recipe.file_size().round_up(block))
-}
+// Returns the space for a thumbnail's contents, which a second name doesn't take again.
+pub fn without_name(recipe: Recipe) -> Int { recipe.file_size().round_up(block) }
 
 pub data Usage { shown: Size = 0, staged: Size = 0 }
 
