@@ -96,7 +96,9 @@ None.
   removed before the switch. If they disagree when it's made, it starts as the converter's alone.
 - An album is kept if the user who runs the converter can't read those permissions, or can't keep a
   group that matters to them. So is one whose `thumbnails/` is sticky and open to all, like /tmp, if
-  a thumbnail there with a new one's name is a stranger's.
+  a thumbnail there that has to be made again is a stranger's. So is one with a separate staged file
+  that needs new permissions and has another hard link. With `--carry-over`, so is one with a shown
+  thumbnail of the right name and size that can't be read.
 - A thumbnail is always exactly the size that was asked for, so a small picture is enlarged. Its
   pixels are averages of the stored values, with no gamma correction.
 - A picture's sides are at most 16,777,216 and a thumbnail's at most 10,000. A PPM header has to end

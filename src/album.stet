@@ -42,7 +42,7 @@ pub fn read_pictures(album: io.Folder, formats: [Format]) -> List<Picture> {
 // What it takes to switch an album.
 pub type Job {
   pictures: List<Picture>,
-  // The names of the thumbnails that an earlier run staged, and that are still right.
+  // The names of the thumbnails that an earlier run staged or carried, and that can stay.
   pub readonly reusable: Set<Text>,
   // The shown files that stay, by name. The reusable ones are in the staging folder already.
   carried: Map<Text, Found>,
