@@ -21,6 +21,8 @@ None.
 11. Until an album switches, the converter alters neither the bytes nor the permissions of anything
     that it shows, even if the album is kept or the run is killed.
 12. Space that a carried file still takes is never counted as freed.
+13. With `--album`, an album that I didn't name is never changed.
+14. An album that's switched shows the same bytes with or without `--album`.
 
 ## Other rules
 - Without `--budget`, only the disk's free space limits the run. K, M and G are powers of 1,024.
@@ -47,6 +49,12 @@ None.
 - The plan assumes that the library is on one disk. Each album's own disk is checked at its turn.
 - Every folder in the library but `lost+found` is an album, and one without `originals/` is reported
   as kept.
+- With `--album`, the other albums' thumbnails, shown and staged, are still measured as the run
+  starts. They count toward the budget and in a dry run's `thumbnails take` line. One that can't be
+  measured holds up a budget as usual, though it gets no line.
+- `--album` takes the next argument as a name even if it begins with a dash. A name has to match the
+  library's listing exactly, even on a disk that ignores case. Names are checked once the run has
+  the library's lock, so a library that's missing or in use is reported first.
 - Albums and originals whose names begin with a dot are ignored. Anything else in `originals/` has
   to be a picture. No link inside the library is followed, so such an album or picture is
   unreadable.
@@ -83,7 +91,8 @@ None.
 - What was staged for an album that ends up kept is removed. So is all that a killed run staged, if
   more albums can switch without it. A run without `--carry-over` can't carry a file again, so it
   also weighs removing all but the staging folders that have carried files. It tries no other
-  mixture.
+  mixture. With `--album`, all this goes for just the named albums, so one is kept even if removing
+  what the others staged would make room for it.
 - A new `thumbnails/` has the permissions that the old one has when the staging ends, and a
   thumbnail has those of the old one with its name. That's the mode, group and ACLs, and under root
   the owner.
