@@ -1,4 +1,5 @@
-// Converts all the albums in a library. What goes wrong in one doesn't stop the others.
+// Converts the named albums in a library, or all if none is named. What goes wrong in one doesn't
+// stop the others.
 import io
 import ./album
 import ./carrying { CannotShare }
@@ -32,7 +33,13 @@ fn Run.tries_spent(self, name: Str) -> Int { @spoiled_tries.get(name) else 0 }
 // with what it has staged.
 type Turn = settled | postponed(Cost)
 
-pub fn convert(library: io.Folder, formats: [Format], budget: Size?, may_carry: Bool) -> Report {
+pub fn convert(
+  library: io.Folder,
+  named: [Text],
+  formats: [Format],
+  budget: Size?,
+  may_carry: Bool,
+) -> Report {
   claim never uses album.Job.convert except [Run.try_to_switch]
   claim before Ledger.room(ledger, _) { ledger.budget == budget }
 
@@ -42,7 +49,7 @@ pub fn convert(library: io.Folder, formats: [Format], budget: Size?, may_carry: 
   }
 
   var run = Run { library, formats, may_carry, ledger: Ledger(budget), report: Report() }
-  var waiting = run.sort_out(survey.all_albums(library, formats, may_carry))
+  var waiting = run.sort_out(survey.all_albums(library, named, formats, may_carry))
   is_room_known = run.ledger.is_room_known()
   if is_room_known { waiting = run.switch_all_that_fit(waiting) }
 
@@ -59,7 +66,7 @@ pub fn convert(library: io.Folder, formats: [Format], budget: Size?, may_carry: 
 }
 
 // Reports the albums that need no plan, and returns the others. It removes all that earlier runs
-// staged and that can't be reused.
+// staged and that can't be reused. An album that's left out only has its space recorded.
 fn Run.sort_out(edit self, surveys: [Survey]) -> List<Candidate> {
   claim every found in surveys { Ledger.record(album: found.album, usage: found.usage) called }
 
@@ -69,6 +76,7 @@ fn Run.sort_out(edit self, surveys: [Survey]) -> List<Candidate> {
     @ledger.record(name, found.usage)
     may_have_leftovers = found.usage?.staged != 0
     match found.finding {
+      :left_out => {}
       :up_to_date => {
         @report.add_up_to_date()
         @clear(name)  // Even with no leftovers, a killed run's switch may still need its sync.

@@ -10,7 +10,7 @@ test "an album whose own disk is full doesn't keep the budget from another" {
   // The library's disk is asked twice, and then a's. The budget has room for one album.
   for free in [1 << 20, 1 << 20, 0] { Disk.free_space.answer_next(:ok(free)) }
   format = Format.read("small=2x2") else panic("it's valid")
-  _ = convert(io.Folder.open_to_edit("lib"), [format], 9000, may_carry: false)
+  _ = convert(io.Folder.open_to_edit("lib"), [], [format], 9000, may_carry: false)
   expect not io.exists("lib/a/thumbnails") and io.exists("lib/b/thumbnails/small.0.ppm")
 }
 
@@ -45,7 +45,7 @@ test "a run ends however busy an album with a full disk of its own is" {
   folder = io.Folder.open_to_edit("lib")
   activity = each(Activity.all)
   (_, has_ended) = tasks.race(
-    () => convert(folder, [format], none, may_carry: false),
+    () => convert(folder, [], [format], none, may_carry: false),
     () => activity.repeat_until_canceled(),
   )
   expect has_ended and not io.exists("lib/a/thumbnails/small.0.ppm")
@@ -55,11 +55,11 @@ test "a link that fails keeps its album only if the disk is full or faulty" {
   Fs.files["lib/a/originals/0.ppm"] = gradient(8, 4)
   formats = ["s=2x2", "m=1x1"].map(text => Format.read(text) else panic("it's valid"))
   folder = io.Folder.open_to_edit("lib")
-  _ = convert(folder, formats[..1], none, may_carry: false)
+  _ = convert(folder, [], formats[..1], none, may_carry: false)
 
   reason =
     each<system.FsError>(:denied, :unsupported, :cross_device, :invalid, :missing, :full, :other)
   FileControl.link_in.answer_next(:failed(reason))
-  _ = convert(folder, formats, none, may_carry: true)
+  _ = convert(folder, [], formats, none, may_carry: true)
   expect io.exists("lib/a/thumbnails/m.0.ppm") == (reason is not :full | :other)
 }

@@ -1,4 +1,4 @@
-// rethumb LIBRARY --size LABEL=WIDTHxHEIGHT... [--budget BYTES] [--carry-over] [--dry-run]
+// rethumb LIBRARY --size LABEL=WxH... [--album NAME]... [--budget BYTES] [--carry-over] [--dry-run]
 import cli
 import io
 import settings
@@ -35,14 +35,21 @@ claim never uses album.Job.convert except [library.convert]
 data Options {
   library: cli.File,  // the folder that has a folder for each album
   sizes: Style,       // a size to make, such as small=160x160
+  albums: Names,      // an album to convert, if not all of them
   budget: Budget?,    // the most that all thumbnails, old and new, may take at once, such as 20G
   carry_over: Bool,   // keep the shown thumbnails that are already right, and make only the rest
   dry_run: Bool,      // print the plan, and change nothing
 }
 
 Options is cli.Cli {
-  library as "LIBRARY", sizes as "--size LABEL=WxH", budget as "--budget BYTES"
+  library as "LIBRARY"
+  sizes as "--size LABEL=WxH"
+  albums as "--album NAME"
+  budget as "--budget BYTES"
 }
+
+// An album's name may begin with a dash.
+type Names = List<cli.AnyText>
 
 type Budget { bytes: Size }
 
@@ -62,27 +69,31 @@ fn run(options: Options) -> Report {
     library.convert never called and io.Folder.open_to_edit never called
   }
 
-  claim before library.convert(_, formats, limit, may_carry) {
-    formats == options.sizes and limit == options.budget?.bytes and may_carry == options.carry_over
+  claim before library.convert(_, names, formats, limit, may_carry) {
+    names == options.albums.map(name => name.text())
+      and formats == options.sizes
+      and limit == options.budget?.bytes
+      and may_carry == options.carry_over
   }
 
   path = options.library.path()
+  named = options.albums.map(name => name.text())
   budget = options.budget?.bytes
   if options.dry_run {
     folder = io.Folder.open_to_read(path)
     _lock = folder.lock(0s, shared: true)
-    preview.show(folder, options.sizes, budget, options.carry_over)
+    preview.show(folder, named, options.sizes, budget, options.carry_over)
   } else {
     folder = io.Folder.open_to_edit(path)
     _lock = folder.lock(0s)
-    library.convert(folder, options.sizes, budget, options.carry_over)
+    library.convert(folder, named, options.sizes, budget, options.carry_over)
   }
 }
 
 fn main() -> u8 {
   options = cli.read<Options>("rethumb") catch e { return cli.report(e) }
   report = run(options) catch e {
-    if e.reason is :busy {
+    if e is io.Error { reason: :busy, .. } {
       return io.report(2, "rethumb: another run is using this library")
     }
 

@@ -6,15 +6,22 @@ import ./space { Ledger }
 import ./style { Format }
 import ./survey
 
-pub fn show(library: io.Folder, formats: [Format], budget: Size?, may_carry: Bool) -> Report {
+pub fn show(
+  library: io.Folder,
+  named: [Text],
+  formats: [Format],
+  budget: Size?,
+  may_carry: Bool,
+) -> Report {
   claim never uses files except [files.read]
 
   var ledger = Ledger(budget), report = Report(is_preview: true)
   var waiting = List<Candidate>(), leftovers = 0
-  for found in survey.all_albums(library, formats, may_carry) {
+  for found in survey.all_albums(library, named, formats, may_carry) {
     ledger.record(found.album, found.usage)
-    if found.usage is some(usage) { leftovers += usage.staged }
+    if found.finding is not :left_out and found.usage is some(usage) { leftovers += usage.staged }
     match found.finding {
+      :left_out => {}
       :up_to_date => report.add_up_to_date()
       :unreadable(reason) => report.add_kept(found.album, reason)
       :waiting(cost, _) => waiting.push(Candidate { album: found.album, cost })
@@ -30,7 +37,7 @@ pub fn show(library: io.Folder, formats: [Format], budget: Size?, may_carry: Boo
     return report
   }
 
-  // A real run removes all that earlier ones left, except for what it will reuse.
+  // A real run removes all that earlier ones left in its albums, except for what it will reuse.
   empty_room = ledger.room(library) + leftovers
   discarded = plan.to_discard(waiting, empty_room - waiting.sum(one => one.cost.staged))
   waiting = waiting.map(one => if discarded.has(one.album) { one.afresh() } else { one })

@@ -6,17 +6,38 @@ import ./plan { Cost }
 import ./space { Usage }
 import ./style { Format }
 
-pub type Finding = up_to_date | waiting(cost: Cost, reusable: Set<Text>) | unreadable(LogLine)
+// An album that's `left_out` wasn't named. It's only measured, since the budget covers it too.
+pub type Finding =
+  | left_out
+  | up_to_date
+  | waiting(cost: Cost, reusable: Set<Text>)
+  | unreadable(LogLine)
 
 // `usage` is none if the album's thumbnails couldn't even be measured.
 pub data Survey { album: Text, usage: Usage?, finding: Finding }
 
-pub fn all_albums(library: io.Folder, formats: [Format], may_carry: Bool) -> List<Survey> {
+pub data NoSuchAlbum { name: Text }
+
+pub NoSuchAlbum is Shown {
+  fn text(self) -> LogLine { "no album named {@name}" }
+}
+
+// If any albums are `named`, the others are left out.
+pub fn all_albums(
+  library: io.Folder,
+  named: [Text],
+  formats: [Format],
+  may_carry: Bool,
+) -> List<Survey> {
   claim if succeeds {
     last album_names returned names and result.map(one => one.album) == names
   }
 
-  album_names(library).map(name => one_album(library, name, formats, may_carry))
+  all = album_names(library)
+  known = Set.of(all)
+  if named.first_where(name => not known.has(name)) is some(name) { fail NoSuchAlbum { name } }
+  included = if named.is_empty() { known } else { Set.of(named) }
+  all.map(name => one_album(library, name, included.has(name), formats, may_carry))
 }
 
 fn album_names(library: io.Folder) -> List<Text> {
@@ -40,7 +61,13 @@ fn album_names(library: io.Folder) -> List<Text> {
 // A library that's at the top of a disk has that disk's lost+found, which only root can open.
 fn is_album_name(name: Str) -> Bool { not name.starts_with(".") and name != "lost+found" }
 
-fn one_album(library: io.Folder, name: Str, formats: [Format], may_carry: Bool) -> Survey {
+fn one_album(
+  library: io.Folder,
+  name: Str,
+  is_included: Bool,
+  formats: [Format],
+  may_carry: Bool,
+) -> Survey {
   claim result.album == name
   claim every space.measure returned taken { result.usage == taken }
   claim if space.measure failed _ { result.usage is none }
@@ -54,13 +81,14 @@ fn one_album(library: io.Folder, name: Str, formats: [Format], may_carry: Bool) 
     }
 
     usage = space.measure(folder)
+    if not is_included { return Survey { album: name, usage, finding: :left_out } }
     measured = usage
     match find_job(folder, formats, may_carry) {
       some(job) => :waiting(job.cost(usage), job.reusable)
       none => :up_to_date
     }
   } catch e {
-    :unreadable("{e}")
+    if is_included { :unreadable("{e}") } else { :left_out }
   }
 
   Survey { album: name, usage: measured, finding }

@@ -1,0 +1,128 @@
+// These tests run the real main with --album, on a simulated machine.
+import file_details
+import server/scenarios { CommandResult, main_host, run_command, write_file }
+import ./machine { add_album, files_in }
+import ./main
+
+// An album of one picture needs 8,238 bytes in this size.
+const command = "lib --size s=2x2"
+
+fn with_tool(scene: fn()) { scenarios.run(main.main, autostart: false, scene) }
+
+// Each has one picture, and no thumbnails.
+fn add_new_albums(names: [Str]) {
+  for name in names {
+    write_file("lib/{name}/originals/p.ppm", "P6 2 2 255\nabcdefghijkl")
+  }
+}
+
+test "just the named albums are converted and reported, each once" with scenarios {
+  with_tool(() => {
+    add_new_albums(["a", "b", "c"])
+    expect run_command("{command} --album b --dry-run") == CommandResult {
+      stdout: "thumbnails take 0 bytes now\n"
+        + "would switch b: it needs 8238 bytes of room, and frees 0\n"
+        + "dry run: 1 switched, 0 up to date, 0 kept\n",
+    }
+
+    expect run_command("{command} --album b") == CommandResult {
+      stdout: "switched b: 1 made, 0 reused\n1 switched, 0 up to date, 0 kept\n",
+    }
+
+    expect run_command("{command} --album c --album b --album c") == CommandResult {
+      stdout: "switched c: 1 made, 0 reused\n1 switched, 1 up to date, 0 kept\n",
+    }
+
+    expect run_command("{command} --album a --album weding")
+      == CommandResult { exit_code: 2, stderr: "rethumb: no album named weding\n" }
+
+    expect run_command(command) == CommandResult {
+      stdout: "switched a: 1 made, 0 reused\n1 switched, 2 up to date, 0 kept\n",
+    }
+
+    expect run_command("{command} --size m=1x1 --carry-over --album b") == CommandResult {
+      stdout: "switched b: 1 made, 0 reused, 1 carried over\n1 switched, 0 up to date, 0 kept\n",
+    }
+  })
+}
+
+test "named albums go in the usual order, and only they decide the exit code" with scenarios {
+  with_tool(() => {
+    add_new_albums(["a", "b"])
+    for label in ["s", "m"] { write_file("lib/b/thumbnails/{label}.p.ppm", "old") }
+    for name in ["x", "y"] { write_file("lib/{name}/originals/p.ppm", "JFIF") }
+
+    (first, second) = each(("a", "b"), ("b", "a"))
+    expect run_command("{command} --album {first} --album {second}") == CommandResult {
+      stdout: "switched b: 1 made, 0 reused\nswitched a: 1 made, 0 reused\n"
+        + "2 switched, 0 up to date, 0 kept\n",
+    }
+
+    expect run_command("{command} --album x --album a") == CommandResult {
+      exit_code: 1,
+      stdout: "kept x: can't read p.ppm: it isn't a binary PPM file\n"
+        + "0 switched, 1 up to date, 1 kept\n",
+    }
+  })
+}
+
+test "the first name that's no album stops the run before it does anything" with scenarios {
+  with_tool(() => {
+    main_host().edit_disk(disk => { disk.ignores_case = each(false, true) })
+    add_new_albums(["a", "a/inner", ".hidden", "lost+found"])
+    write_file("lib/a/.thumbnails.staged/stray", "old")
+    write_file("lib/file", "")
+    before = files_in("lib")
+
+    (name, quoted) = each(
+      ("weding", `weding`),
+      ("A", `A`),
+      ("file", `file`),
+      ("", `""`),
+      ("a ", `"a "`),
+      ("*", `"*"`),
+      ("a/", `a/`),
+      ("./a", `./a`),
+      ("a/inner", `a/inner`),
+      (".", `.`),
+      ("..", `..`),
+      (".hidden", `.hidden`),
+      ("lost+found", `"lost+found"`),
+    )
+    expect run_command("{command} --album a --album '{name}' --album 0{each("", " --dry-run")}")
+      == CommandResult { exit_code: 2, stderr: "rethumb: no album named {quoted}\n" }
+    expect files_in("lib") == before
+  })
+}
+
+test "a name that looks like an option or a pattern is just a name" with scenarios {
+  with_tool(() => {
+    name = each("-trip", "--dry-run", "*", "a,b", "a b", "été")
+    add_new_albums(["a", "b", name])
+    expect run_command("{command} --album '{name}'").stdout
+      .ends_with("\n1 switched, 0 up to date, 0 kept\n")
+    expect machine.shown(name).has("s.p.ppm")
+  })
+}
+
+test "a named link, or a named folder without originals, gets its usual line" with scenarios {
+  with_tool(() => {
+    add_album("a", 1)
+    if each(false, true) {
+      file_details.make_symlink(each<Path>("a", "nowhere"), "lib/b")
+    } else {
+      io.make_folders("lib/b")
+    }
+
+    before = files_in("lib")
+    result = run_command("{command} --album b")
+    expect files_in("lib") == before
+
+    usual = run_command(command).stdout
+    expect usual.starts_with("kept b: ")
+    expect result == CommandResult {
+      exit_code: 1,
+      stdout: "{usual.lines()[0]}\n0 switched, 0 up to date, 1 kept\n",
+    }
+  })
+}
