@@ -1,7 +1,9 @@
 // These tests run the real main with --album, on a simulated machine.
 import file_details
-import server/scenarios { CommandResult, main_host, run_command, write_file }
-import ./machine { add_album, files_in }
+import server/scenarios {
+  CommandResult, check_concurrent, main_host, power_loss, run_command, write_file,
+}
+import ./machine { add_album, files_in, has_staging, shown, stage_without_switching }
 import ./main
 
 // An album of one picture needs 8,238 bytes in this size.
@@ -101,7 +103,7 @@ test "a name that looks like an option or a pattern is just a name" with scenari
     add_new_albums(["a", "b", name])
     expect run_command("{command} --album '{name}'").stdout
       .ends_with("\n1 switched, 0 up to date, 0 kept\n")
-    expect machine.shown(name).has("s.p.ppm")
+    expect shown(name).has("s.p.ppm")
   })
 }
 
@@ -124,5 +126,109 @@ test "a named link, or a named folder without originals, gets its usual line" wi
       exit_code: 1,
       stdout: "{usual.lines()[0]}\n0 switched, 0 up to date, 1 kept\n",
     }
+  })
+}
+
+test "what another album shows and has staged counts toward the budget, and stays" with scenarios {
+  with_tool(() => {
+    add_album("other", 1)  // This shows 8,246 bytes, and has staged 8,238.
+    stage_without_switching("other", command)
+    add_new_albums(["a"])
+
+    tight = "{command} --album a --budget {16_484 + 8237}"
+    reason = "a: it needs 8238 bytes of room, and 8237 are left"
+    expect run_command("{tight} --dry-run") == CommandResult {
+      exit_code: 1,
+      stdout: "thumbnails take 16484 bytes now\nwould keep {reason}\n"
+        + "dry run: 0 switched, 0 up to date, 1 kept\n",
+    }
+
+    expect run_command(tight)
+      == CommandResult { exit_code: 1, stdout: "kept {reason}\n0 switched, 0 up to date, 1 kept\n" }
+    expect run_command("{command} --album a --budget {16_484 + 8238}").exit_code == 0
+    expect run_command(command).stdout.starts_with("switched other: 0 made, 1 reused\n")
+  })
+}
+
+test "another album that can't be measured gets no line, but holds up a budget" with scenarios {
+  with_tool(() => {
+    add_new_albums(["a"])
+    add_album("other", 1)
+    file_details.chmod(each<Path>("lib/other", "lib/other/thumbnails"), 0)
+
+    expect run_command("{command} --album a --budget 1G") == CommandResult {
+      exit_code: 1,
+      stdout: "kept a: it needs 8238 bytes of room, and an album that couldn't be measured may be "
+        + "taking the rest of the budget\n0 switched, 0 up to date, 1 kept\n",
+    }
+
+    expect run_command("{command} --album a") == CommandResult {
+      stdout: "switched a: 1 made, 0 reused\n1 switched, 0 up to date, 0 kept\n",
+    }
+
+    expect run_command("{command} --album a --budget 1G")
+      == CommandResult { stdout: "0 switched, 1 up to date, 0 kept\n" }
+  })
+}
+
+test "a named album's links don't lead to a change in another" with scenarios {
+  with_tool(() => {
+    add_album("other", 1)
+    stage_without_switching("other", command)
+    add_album("a", 1)
+    file_details.chmod("lib/a/thumbnails", 0o700)
+    file_details.chmod("lib/a/thumbnails/small.0.ppm", 0o600)
+    match each(0..3) {
+      0 => file_details.make_symlink("../other/.thumbnails.staged", "lib/a/.thumbnails.staged")
+      1 => {
+        io.remove_tree("lib/a/thumbnails")
+        file_details.make_symlink("../other/thumbnails", "lib/a/thumbnails")
+      }
+      else => {
+        io.make_folders("lib/a/.thumbnails.staged")
+        file_details.make_hard_link(
+          "lib/other/.thumbnails.staged/s.0.ppm",
+          "lib/a/.thumbnails.staged/s.0.ppm",
+        )
+      }
+    }
+
+    before = state_of("other")
+    _ = run_command("{command} --album a{each("", " --carry-over")}")
+    expect state_of("other") == before
+  })
+}
+
+// Each name in an album, with its inode, size, time, mode and bytes.
+fn state_of(name: Str) -> List<(io.Entry, Int?, List<u8>)> {
+  folder = io.Folder.open_to_read("lib/{name}")
+  folder.walk("", _ => true).map(entry => {
+    contents = if entry.stat.kind is :file { folder.read(entry.name) } else { List<u8>() }
+    mode: Int? = file_details.metadata_in(folder, entry.name)?.mode
+    (entry, mode, contents)
+  })
+}
+
+test "whatever fails, an album that wasn't named isn't changed or reported" with scenarios {
+  set_time_limit(120s)
+  with_tool(() => {
+    add_album("a", 1)
+    add_album("unnamed", 1)
+    write_file("lib/unnamed/.thumbnails.staged/stray", "old")
+    io.sync_tree("lib")
+    before = state_of("unnamed")
+
+    result = simulate(() => run_command("{command} --album a"))
+    expect state_of("unnamed") == before
+    expect not result.stdout.contains("unnamed")
+  })
+}
+
+test "runs for two albums at once act as if one ran after the other" with scenarios {
+  set_time_limit(120s)
+  with_tool(() => {
+    add_new_albums(["a", "b"])
+    tight = "{command} --budget 8238"  // There's room for only one of them.
+    check_concurrent("{tight} --album a", "{tight} --album b", busy: ["another run"])
   })
 }
