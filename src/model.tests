@@ -71,6 +71,12 @@ pub fn shown_bytes(albums: [Album]) -> Int {
   })
 }
 
+// What the albums that a run doesn't name take of its budget, since nothing in them can be removed.
+pub fn held_bytes(unnamed: [Album]) -> Int {
+  begun = unnamed.filter(album => album.start is :half_staged | :half_copied)
+  shown_bytes(unnamed) + begun.sum(album => 4096 + album.pictures * 4150)
+}
+
 // Tries every order. What's staged makes no difference, since it can always be removed.
 pub fn most_that_can_switch(albums: [Album], budget: Int, carries: Bool = false) -> Int {
   var most = 0

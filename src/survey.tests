@@ -1,10 +1,9 @@
 // These tests run the real main with --album, on a simulated machine.
 import file_details
-import server/scenarios {
-  CommandResult, check_concurrent, main_host, power_loss, run_command, write_file,
-}
+import server/scenarios { CommandResult, check_concurrent, main_host, run_command, write_file }
 import ./machine { add_album, files_in, has_staging, shown, stage_without_switching }
 import ./main
+import ./model
 
 // An album of one picture needs 8,238 bytes in this size.
 const command = "lib --size s=2x2"
@@ -230,5 +229,50 @@ test "runs for two albums at once act as if one ran after the other" with scenar
     add_new_albums(["a", "b"])
     tight = "{command} --budget 8238"  // There's room for only one of them.
     check_concurrent("{tight} --album a", "{tight} --album b", busy: ["another run"])
+  })
+}
+
+type Room = Int where -1 <= it <= 20  // This is in half blocks.
+
+test "a run for any choice of albums agrees with a plain model of the library" (
+  albums: [model.Album; 4],
+  is_named: [Bool; 4],
+  room: Room,
+  carries: Bool,
+) with scenarios {
+  set_time_limit(120s)
+  with_tool(() => {
+    model.set_up(albums)
+    var arguments = "{model.command}{if carries { " --carry-over" } else { "" }}"
+    var included = Map<Text, model.Album>(), others = Map<Text, model.Album>()
+    for n, one in reverse albums {
+      if is_named[n] { arguments.add(" --album {n}") }
+      if is_named[n] or not is_named.has(true) {
+        included["{n}"] = one
+      } else {
+        others["{n}"] = one
+      }
+    }
+
+    share = model.shown_bytes(included.values()) + room * 2048
+    arguments.add(" --budget {share + model.held_bytes(others.values())}")
+    most = model.most_that_can_switch(included.values(), share, carries)
+    up_to_date = included.count((_, one) => one.start is :up_to_date)
+    kept = included.size - most - up_to_date
+    totals = "{most} switched, {up_to_date} up to date, {kept} kept\n"
+    before = others.map((name, _) => state_of(name))
+
+    expect run_command("{arguments} --dry-run").stdout.ends_with(totals)
+    result = run_command(arguments)
+    expect result.stdout.ends_with(totals) and result.stdout.lines().size == most + kept + 1
+    expect result.exit_code == min(kept, 1) and not included.any((name, _) => has_staging(name))
+    expect others.map((name, _) => state_of(name)) == before
+
+    // A run without the option makes the same bytes.
+    switched = included.keys().filter(name => result.stdout.contains("switched {name}:"))
+    with_option = switched.map(name => shown(name))
+    for name in switched { io.remove_tree("lib/{name}/thumbnails") }
+    _ = run_command(model.command)
+    expect switched.size == most and switched.map(name => shown(name)) == with_option
   })
 }
