@@ -48,6 +48,11 @@ pub fn convert(
     last survey.all_albums returned surveys and Run.sort_out(surveys: surveys) returned _
   }
 
+  // An album that wasn't named gets no turn and no clean-up, and nothing else changes the disk.
+  claim never uses files except [files.read, Run.take_turn, Run.clear]
+  claim before Run.take_turn(_, name) { survey.includes(named, name) }
+  claim before Run.clear(_, name) { survey.includes(named, name) }
+
   var run = Run { library, formats, may_carry, ledger: Ledger(budget), report: Report() }
   var waiting = run.sort_out(survey.all_albums(library, named, formats, may_carry))
   is_room_known = run.ledger.is_room_known()
@@ -69,6 +74,9 @@ pub fn convert(
 // staged and that can't be reused. An album that's left out only has its space recorded.
 fn Run.sort_out(edit self, surveys: [Survey]) -> List<Candidate> {
   claim every found in surveys { Ledger.record(album: found.album, usage: found.usage) called }
+  claim every one in result {
+    any found in surveys { found.album == one.album and found.finding is not :left_out }
+  }
 
   var waiting = List<Candidate>()
   for found in surveys {
@@ -95,6 +103,10 @@ fn Run.sort_out(edit self, surveys: [Survey]) -> List<Candidate> {
   waiting
 }
 
+spec fn has_album(candidates: [Candidate], name: Str) -> Bool {
+  any one in candidates { one.album == name }
+}
+
 // Returns the albums that there was no room for.
 fn Run.switch_all_that_fit(edit self, take waiting: List<Candidate>) -> List<Candidate> {
   // It gives up only when a fresh plan has room for nothing, and offered each album that's left
@@ -114,17 +126,26 @@ fn Run.switch_all_that_fit(edit self, take waiting: List<Candidate>) -> List<Can
       or Run.try_while_it_changes(name: cleared) failed _
   }
 
+  // It keeps to the albums that it was given.
+  claim before Run.take_turn(_, name) { has_album(waiting, name) }
+  claim before Run.clear(_, name) { has_album(waiting, name) }
+  claim if succeeds {
+    every one in result { has_album(old waiting, one.album) }
+  }
+
   // An album that fails or has grown upsets the plan, and so does a disk that fills, so the rest
   // are planned again. If a plan got nowhere, its albums sit out until another does.
   var sitting_out = Set<Text>(), idle_rounds = 0
   loop {
     invariant every name in sitting_out { Run.take_turn(name: name) called }
+    invariant every one in waiting { has_album(old waiting, one.album) }
 
     @discard_what_is_in_the_way(edit waiting)
     eligible = waiting.filter(one => not sitting_out.has(one.album))
     chosen = plan.order(eligible, @ledger.room(@library))
     if chosen.is_empty() { return waiting }
     turns = plan.first_round(chosen)
+    prove every one in turns { has_album(old waiting, one.album) }
     refusals = @refused.size
     rest = @take_turns(turns, waiting)
     is_idle = rest.size == waiting.size and @refused.size == refusals
@@ -156,6 +177,8 @@ fn Run.take_turns(edit self, turns: [Candidate], waiting: [Candidate]) -> List<C
     every one in turns { Run.take_turn(name: one.album) called }
   }
 
+  claim before Run.clear(_, name) { has_album(turns, name) }
+
   refusals = @refused.size
   var costs = Map.of(waiting, one => (one.album, one.cost))
   for one in turns {
@@ -178,7 +201,16 @@ fn Run.take_turns(edit self, turns: [Candidate], waiting: [Candidate]) -> List<C
   waiting.filter_map(one => costs.get(one.album).map(cost => Candidate { ..one, cost }))
 }
 
+spec fn was_opened_as(folder: io.Folder, name: Str) -> Bool {
+  any io.Folder.subfolder(_, path) returned opened { path == name and identical(opened, folder) }
+}
+
 fn Run.take_turn(edit self, name: Str) -> Turn {
+  claim never uses files except [files.read, album.Job.convert, staging.clear]
+  claim before album.Job.convert(_, folder) { was_opened_as(folder, name) }
+  claim before staging.clear(folder) { was_opened_as(folder, name) }
+  claim before Run.clear(_, cleared) { cleared == name }
+
   turn = @try_while_it_changes(name) catch e {
     @report.add_kept(name, "{e}")
     :settled
@@ -289,6 +321,9 @@ fn Run.try_to_switch(edit self, name: Str) -> Turn {
 
 // Removes what an album has staged, except for `keep`, and records the space that it now takes.
 fn Run.clear(edit self, name: Str, keep: Set<Text> = Set()) {
+  claim never uses files except [files.read, staging.clear]
+  claim before staging.clear(cleared) { was_opened_as(cleared, name) }
+
   {
     folder = @library.subfolder(name)
     staging.clear(folder, keep)

@@ -23,6 +23,8 @@ pub NoSuchAlbum is Shown {
 }
 
 // If any albums are `named`, the others are left out.
+pub spec fn includes(named: [Text], name: Str) -> Bool { named.is_empty() or named.has(name) }
+
 pub fn all_albums(
   library: io.Folder,
   named: [Text],
@@ -31,6 +33,16 @@ pub fn all_albums(
 ) -> List<Survey> {
   claim if succeeds {
     last album_names returned names and result.map(one => one.album) == names
+  }
+
+  claim if succeeds {
+    every found in result {
+      (found.finding is not :left_out) == includes(named, found.album)
+    }
+  }
+
+  claim if succeeds {
+    last album_names returned names and every name in named { names.has(name) }
   }
 
   all = album_names(library)
@@ -69,6 +81,9 @@ fn one_album(
   may_carry: Bool,
 ) -> Survey {
   claim result.album == name
+  claim (result.finding is not :left_out) == is_included
+  claim never uses files except [io.Folder.subfolder, space.measure, find_job]
+  claim if not is_included { find_job never called }
   claim every space.measure returned taken { result.usage == taken }
   claim if space.measure failed _ { result.usage is none }
 
