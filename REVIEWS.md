@@ -76,3 +76,92 @@ Each was seen, and follows from README.md or NOTES.md.
 - **What the service does at the last moment is missed, with exit 0.** An upload lost its thumbnail, a
   rewritten carried thumbnail was shown, and a retouched picture got a stale one. A megabyte that
   arrived in a new album during the run wasn't counted against `--budget 100K`.
+
+## 2027-01-08, second review, at 3a37f5d
+
+The code is as it was, so bugs 1 and 2 above are still open.
+
+### What was tried
+The built program, on ext4 and tmpfs. An ordinary user was imitated by root with no capabilities. A
+disk that's really full and a power cut weren't tried.
+
+- `--album` runs, with and without `--carry-over`, stopped at each of 437 or 517 file calls in turn.
+  There the album was renamed, replaced, deleted or backed up by `cp -al`, one of its three folders
+  was replaced or removed, a picture or a focal point changed, or the call failed. No album was mixed.
+- Read-only, sticky, immutable and strangers' thumbnails, and folders 3,000 deep in `thumbnails/`.
+- Every byte in the names of albums, pictures and focal points, many spellings of the arguments, few
+  file descriptors, and an output that's closed or full.
+- Four 10000x10000 thumbnails (2.3 GB of memory), and 10,000 albums that each fail under a tight
+  budget (6 s).
+
+### Bugs
+
+**1. An album that's renamed early in a run drops out of the budget, and the library goes over it.**
+
+    mkdir -p lib/{big,trip,new}/originals
+    { echo 'P6 4000 3000 255'; head -c 36000000 /dev/urandom; } > one.ppm
+    for i in $(seq 100); do
+      ln one.ppm lib/big/originals/$i.ppm
+      for a in trip new; do printf 'P6 1 1 255\nrgb' > lib/$a/originals/$i.ppm; done
+    done
+    rethumb lib --size s=160x160 --album big --album trip
+    rethumb lib --size s=160x160 --budget 20M &
+    sleep 0.3; mv lib/trip lib/trip-2026; wait; du -cb lib/*/thumbnails
+
+- Right: `new` is kept, as it is without the `mv`, since it needs 7,791,280 bytes and 5,388,960 are
+  left. Nothing was added to the library, and README.md says that no album is switched if one can't
+  be measured.
+- Seen, six times of six: `kept trip: "lib/trip": no such file or folder`, and then `switched new`.
+  The thumbnails take 23,085,488 bytes of a budget of 20,971,520. With `--album big --album new` it's
+  the same, but with no line about `trip`, and exit 0.
+- The rename can come at any time while the run first reads the albums before `trip`, which is 0.8 s
+  here for 3.6 GB in the cache.
+
+**2. An album that's replaced during its staging is reported as switched, and still shows its old
+thumbnails.** A restore or a publish by rename does that. With `one.ppm` from above, and no `lib`:
+
+    mkdir -p lib/trip/originals lib/.restored
+    for i in $(seq 100); do ln one.ppm lib/trip/originals/$i.ppm; done
+    rethumb lib --size s=64x64
+    cp -al lib/trip/originals lib/.restored; cp -a lib/trip/thumbnails lib/.restored
+    echo '0 0 1.ppm' > lib/.restored/focus.txt
+    rethumb lib --size s=160x160 --album trip &
+    sleep 0.3; mv lib/trip lib/trip-old; mv lib/.restored lib/trip; wait $!; echo $?
+    sed -sn 3p lib/{trip,trip-old}/thumbnails/s.1.ppm; ls -A lib/trip-old
+
+- Right: `trip` is tried again, as it is when just its `originals/` is replaced, or else it's kept
+  with exit 1. TICKET.md gives exit 0 for when "each named album has its new thumbnails and was
+  cleaned up". README.md excuses only a change during the last check.
+- Seen: `switched trip: 100 made, 0 reused` and exit 0, while `trip` still shows 64x64, without its
+  new focal point. `trip-old`, which wasn't named, was switched instead (rule 13), and its old
+  thumbnails were left in its staging folder with no warning. That happens at any point in the
+  staging, and without `--album` too.
+
+**3. An album that's kept for a hard link is said to have a symbolic link.** This is a killed run,
+then a backup, and then a picture that's made private:
+
+    mkdir -p lib/a/originals; printf 'P6 1 1 255\nrgb' > lib/a/originals/p.ppm
+    rethumb lib --size s=1x1; mv lib/a/thumbnails lib/a/.thumbnails.staged
+    mkdir lib/a/thumbnails; echo old > lib/a/thumbnails/s.p.ppm
+    cp -al lib backup; chmod 600 lib/a/thumbnails/s.p.ppm; rethumb lib --size s=1x1
+
+- Right: it's kept, as NOTES.md says, and the line gives the reason: a staged file has another name.
+- Seen: `kept a: "lib/a/thumbnails/s.p.ppm": it's a symbolic link, which isn't followed`. That's a
+  regular file, and the library has no symbolic link. The next run switches the album.
+
+### Gaps for the owner to decide
+Each was seen.
+
+- **A private picture goes public if its old thumbnails aren't regular files named `LABEL.NAME`.**
+  With `small@2x.p.ppm`, `p.ppm` or `small/p.ppm` at 600, or `s.p.ppm` as a link to a file at 600, the
+  new thumbnail was 644. NOTES.md defines it so, though rule 8 reads wider.
+- **A run without root takes the thumbnails away from the service's user.** A folder of 770 and a
+  file of 640 became the converter's, with exit 0. The service is then shut out, unless it's in their
+  group. If the folder is the service's and 755, the album switches, but its old thumbnails can't be
+  removed, and every later conversion of it is refused until someone removes them.
+- **Extended attributes other than ACLs are treated unevenly.** A stale `user.etag` was copied to the
+  new bytes under the same name. A new label got none, and `thumbnails/` lost its own.
+- **A log on the full disk gives exit 101,** which README.md doesn't list. With `> /dev/full`, every
+  album was still switched and cleaned up.
+- **A picture whose name isn't UTF-8 can't have a focal point.** A line for it in focus.txt keeps the
+  whole album, with `it isn't UTF-8 text`.
